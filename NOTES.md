@@ -1,0 +1,16 @@
+# Notes
+
+## Open questions about the spec
+- **What is the size limit?** The spec gives no number. It's 1,000 rotations, and a caller can change it.
+- **Do rounded generators close?** A generator read from a file is never exact. Products that are within a tolerance of each other (0.00001 radians, which a caller can change) count as one rotation, and the symmetry is then made exact.
+- **What is a group?** Here, two orientations are in one group when a chain of short steps joins them (single linkage). That doesn't depend on the order of the measurements, but a group can be wider than one step.
+- **What is an average?** Here, it's the orientation with the least sum of squared distances to the measurements.
+
+## Rules that must always hold
+1. Replacing an orientation with an equivalent one changes no distance beyond rounding. Nor does it change a standard representative, a least turn, an average or a group, except where rounding decides a borderline case.
+2. The completed symmetry has every rotation that the generators make, and lists each once, so a cube has exactly twenty-four.
+3. Generators that don't close within the size limit are refused, and those that do are accepted.
+4. The least turn really makes one pose look like the other, and no smaller turn does.
+5. A standard representative looks the same as the orientation that it stands for.
+6. Every measurement is in exactly one group, and two that are close are never in different groups.
+7. A bad number, such as a NaN or a mirror's matrix, is refused where it comes in, and never turns into an answer.

@@ -1,0 +1,3 @@
+# orientations
+
+Compares, averages and groups three-dimensional rotations of objects that have symmetry.
