@@ -1,0 +1,123 @@
+// Rotations in three dimensions. Numbers are checked as they come in, so code that's given a
+// Rotation never has to ask whether it's a valid one.
+
+import vectors { vec3, vec4 }
+import extra/space { Mat3, Quat }
+
+pub type Vector = vectors.Vec3<F64>
+
+// Angles or coordinates that are closer than this differ only by rounding.
+pub const rounding = 1e-12
+
+// A rotation about the origin. As an orientation, it takes the object's own axes to the world's.
+pub type Rotation { unit: Quat<F64> }
+
+// A quaternion's four numbers, of which w is the real part.
+pub data Quaternion { w: F64, x: F64, y: F64, z: F64 }
+
+pub type InvalidInput = not_finite | zero_length | not_a_rotation_matrix
+
+InvalidInput is Shown {
+  fn text(self) -> Text {
+    match self {
+      :not_finite => "a number is infinite or NaN"
+      :zero_length => "an axis or a quaternion has a length of zero"
+      :not_a_rotation_matrix => "the matrix mirrors, stretches or shears"
+    }
+  }
+}
+
+pub fn Rotation.identity() -> Rotation { Rotation { unit: Quat.identity() } }
+
+// Returns the rotation by `angle` radians, counterclockwise as seen from the tip of `axis`. The
+// axis may have any length but zero.
+pub fn Rotation.from_axis_angle(axis: Vector, angle: F64) -> Rotation fails InvalidInput {
+  if not angle.is_finite() { fail :not_finite }
+  about(direction_of(axis), angle)
+}
+
+// The quaternion may have any length but zero, and either sign.
+pub fn Rotation.from_quaternion(q: Quaternion) -> Rotation fails InvalidInput {
+  parts = vec4(q.x, q.y, q.z, q.w)
+  if not parts.is_finite() { fail :not_finite }
+
+  // Dividing by the largest part first keeps the squares from overflowing or vanishing.
+  largest = parts.max_abs_component()
+  if largest == 0.0 { fail :zero_length }
+  normalized(Quat { parts: [q.x / largest, q.y / largest, q.z / largest, q.w / largest] })
+}
+
+// Takes the rows of a matrix that multiplies column vectors. It may be off by 0.001.
+pub fn Rotation.from_matrix(rows: [[F64; 3]; 3]) -> Rotation fails InvalidInput {
+  columns = [0, 1, 2].map(at => vec3(rows[0][at], rows[1][at], rows[2][at]))
+  if not columns.all(column => column.is_finite()) { fail :not_finite }
+  matrix = Mat3 { x: columns[0], y: columns[1], z: columns[2] }
+  normalized(Quat.from_mat3(matrix) else fail :not_a_rotation_matrix)
+}
+
+// Returns the unit quaternion. Of its two signs, this is the one whose first part that isn't just
+// rounding error is positive.
+pub fn Rotation.quaternion(self) -> Quaternion {
+  [x, y, z, w] = @unit.parts
+  leading = if w.abs() > rounding {
+    w
+  } else if x.abs() > rounding {
+    x
+  } else if y.abs() > rounding {
+    y
+  } else {
+    z
+  }
+
+  if leading > 0.0 { Quaternion { w, x, y, z } } else { Quaternion { w: -w, x: -x, y: -y, z: -z } }
+}
+
+// Returns the rows of the matrix that multiplies column vectors.
+pub fn Rotation.matrix(self) -> [[F64; 3]; 3] {
+  Mat3 { x, y, z } = Mat3.from_quat(@unit)
+  [[x.x, y.x, z.x], [x.y, y.y, z.y], [x.z, y.z, z.z]]
+}
+
+// Returns the angle in radians, from 0 to pi.
+pub fn Rotation.angle(self) -> F64 {
+  // The usual arc cosine of w would lose half the digits of a small angle.
+  [x, y, z, w] = @unit.parts
+  2.0 * vec3(x, y, z).length().atan2(w.abs())
+}
+
+// Returns the unit axis that goes with `angle`, or none if the angle is 0.
+pub fn Rotation.axis(self) -> Vector? {
+  q = @quaternion()
+  vec3(q.x, q.y, q.z).normalize()
+}
+
+// Returns the rotation that does `first` and then this one, like the product of their matrices.
+pub fn Rotation.times(self, first: Rotation) -> Rotation { normalized(@unit.times(first.unit)) }
+
+pub fn Rotation.inverse(self) -> Rotation { Rotation { unit: @unit.inverse() } }
+
+pub fn Rotation.rotate(self, vector: Vector) -> Vector { @unit.rotate(vector) }
+
+// Returns the angle between two rotations, with no regard to symmetry.
+pub fn Rotation.angle_to(self, other: Rotation) -> F64 { @inverse().times(other).angle() }
+
+// Scales a vector from outside to a length of 1.
+pub fn direction_of(axis: Vector) -> Vector fails InvalidInput {
+  if not axis.is_finite() { fail :not_finite }
+  largest = axis.max_abs_component()
+  if largest == 0.0 { fail :zero_length }
+  scaled = axis.map(part => part / largest)
+  scaled / scaled.length()
+}
+
+// Returns the rotation by a finite angle about an axis whose length is 1.
+pub fn about(direction: Vector, angle: F64) -> Rotation {
+  half = angle / 2.0
+  along = direction * half.sin_full_range()
+  normalized(Quat { parts: [along.x, along.y, along.z, half.cos_full_range()] })
+}
+
+// Products are normalized too, so that a long chain of them doesn't drift.
+fn normalized(q: Quat<F64>) -> Rotation {
+  Rotation { unit: q.normalize() else panic("the quaternion's length is near 1") }
+}
