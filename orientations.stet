@@ -3,9 +3,50 @@
 
 pub module
 
+import ./inner/closure
 import ./inner/rotation
 
 pub type Rotation = rotation.Rotation
 pub type Quaternion = rotation.Quaternion
 pub type Vector = rotation.Vector
 pub type InvalidInput = rotation.InvalidInput
+
+pub type MaxSize = Int where it >= 1
+
+// Nothing would close with less than the rounding error, and a degree is already a visible turn.
+pub type Tolerance = F64 where 1e-12 <= it <= 0.01
+
+pub data Limits {
+  // The most rotations that a symmetry may have. The time to complete one, or to refuse it, grows
+  // with the square of its size.
+  max_size: MaxSize = 1000,
+  // Products of the generators that are within this angle count as the same rotation. The default
+  // suits generators that are good to six decimal places.
+  tolerance: Tolerance = 1e-5,
+}
+
+// The generators make too many rotations, or endlessly many.
+pub data DoesNotClose { limits: Limits }
+
+DoesNotClose is Shown {
+  fn text(self) -> Text {
+    "the generators don't close within max_size ({@limits.max_size}) rotations, "
+      + "at a tolerance of {@limits.tolerance} radians"
+  }
+}
+
+// The turns that leave an object looking the same, in the object's own axes. For each such turn,
+// the orientations `pose` and `pose.times(turn)` are equivalent.
+pub type Symmetry { turns: List<Rotation> }
+
+// Completes the symmetry that the generators make. With none, the object has no symmetry.
+pub fn Symmetry.generated_by(generators: [Rotation], limits: Limits = Limits {}) -> Symmetry
+    fails DoesNotClose {
+  turns = closure.close(generators, limits.max_size, limits.tolerance)
+    else fail DoesNotClose { limits }
+
+  Symmetry { turns }
+}
+
+// Lists each rotation once, starting with the identity.
+pub fn Symmetry.rotations(self) -> List<Rotation> { @turns }

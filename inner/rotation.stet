@@ -5,6 +5,7 @@ import vectors { vec3, vec4 }
 import extra/space { Mat3, Quat }
 
 pub type Vector = vectors.Vec3<F64>
+pub type Point = vectors.Vec4<F64>
 
 // Angles or coordinates that are closer than this differ only by rounding.
 pub const rounding = 1e-12
@@ -100,6 +101,19 @@ pub fn Rotation.rotate(self, vector: Vector) -> Vector { @unit.rotate(vector) }
 
 // Returns the angle between two rotations, with no regard to symmetry.
 pub fn Rotation.angle_to(self, other: Rotation) -> F64 { @inverse().times(other).angle() }
+
+// Whether two rotations are within a small angle of each other. The gap between two unit
+// quaternions of the same sign is half that angle.
+pub fn is_near(a: Rotation, b: Rotation, tolerance: F64) -> Bool {
+  limit = tolerance * tolerance / 4.0
+  (point(a) - point(b)).length_squared() <= limit or (point(a) + point(b)).length_squared() <= limit
+}
+
+// Returns the unit quaternion as a point in four dimensions, with either sign.
+pub fn point(rotation: Rotation) -> Point {
+  [x, y, z, w] = rotation.unit.parts
+  vec4(x, y, z, w)
+}
 
 // Scales a vector from outside to a length of 1.
 pub fn direction_of(axis: Vector) -> Vector fails InvalidInput {

@@ -25,3 +25,38 @@ pub fn is_same(a: Rotation, b: Rotation, tolerance: F64 = 1e-12) -> Bool {
   (p, q) = (a.quaternion(), b.quaternion())
   [p.w - q.w, p.x - q.x, p.y - q.y, p.z - q.z].all(gap => gap.abs() <= tolerance)
 }
+
+pub table Solid  | size: Int {
+  lump           | 1
+  letter_s       | 2
+  brick          | 4
+  propeller      | 3
+  triangle_prism | 6
+  hexagon_prism  | 12
+  gear           | 70
+  tetrahedron    | 12
+  cube           | 24
+  icosahedron    | 60
+}
+
+pub fn generators_of(solid: Solid) -> List<Rotation> {
+  diagonal = vec3(1.0, 1.0, 1.0)
+  golden_ratio = (1.0 + F64(5).sqrt()) / 2.0
+  match solid {
+    :lump => []
+    :letter_s => [turn(z_axis, 180.0)]
+    :brick => [turn(x_axis, 180.0), turn(y_axis, 180.0)]
+    :propeller => [turn(z_axis, 120.0)]
+    :triangle_prism => [turn(z_axis, 120.0), turn(x_axis, 180.0)]
+    :hexagon_prism => [turn(z_axis, 60.0), turn(x_axis, 180.0)]
+    :gear => [turn(z_axis, 72.0), turn(z_axis, 360.0 / 7.0), turn(y_axis, 180.0)]
+    :tetrahedron => [turn(diagonal, 120.0), turn(z_axis, 180.0)]
+    :cube => [turn(x_axis, 90.0), turn(z_axis, 90.0)]
+    :icosahedron => [turn(vec3(0.0, 1.0, golden_ratio), 72.0), turn(diagonal, 120.0)]
+  }
+}
+
+// The generators of the same solid, modeled at an angle to its own axes.
+pub fn tilted(generators: [Rotation], tilt: Rotation) -> List<Rotation> {
+  generators.map(generator => tilt.times(generator).times(tilt.inverse()))
+}

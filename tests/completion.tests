@@ -1,0 +1,86 @@
+import arrays
+import orientations { DoesNotClose, Limits, Rotation, Symmetry }
+import random
+import vectors { vec3 }
+import ./samples { Solid, any_rotation, generators_of, tilted, turn, x_axis, y_axis, z_axis }
+
+fn complete(generators: [Rotation], limits: Limits = Limits {}) -> List<Rotation> {
+  Symmetry.generated_by(generators, limits).rotations()
+}
+
+fn times_listed(rotations: [Rotation], wanted: Rotation, tolerance: F64 = 1e-13) -> Int {
+  rotations.count(listed => listed.angle_to(wanted) <= tolerance)
+}
+
+test "a cube's rotations are the 24 matrices that permute the axes and don't mirror" {
+  rotations = complete(generators_of(:cube))
+  expect rotations.size == 24
+
+  axes = [x_axis, y_axis, z_axis, -x_axis, -y_axis, -z_axis]
+  for first in axes {
+    for second in axes.filter(axis => axis.dot(first) == 0.0) {
+      rows = arrays.map([first, second, first.cross(second)], row => [row.x, row.y, row.z])
+      expect times_listed(rotations, Rotation.from_matrix(rows)) == 1
+    }
+  }
+}
+
+test "each solid has its known size, and lists each generator and product once" {
+  solid = each(Solid.all)
+  tilt = each(Rotation.identity(), turn(vec3(1.0, 2.0, 3.0), 40.0))
+  generators = tilted(generators_of(solid), tilt)
+  rotations = complete(generators)
+  expect rotations.size == solid.size
+  expect rotations[0].angle() == 0.0
+  for generator in generators { expect times_listed(rotations, generator) == 1 }
+  for a in rotations {
+    for b in rotations { expect times_listed(rotations, a.times(b)) == 1 }
+  }
+}
+
+test "any of a solid's rotations generate a part of it" (solid: Solid, picks: [u8; 3], seed: u32) {
+  var rng = random.new(seed)
+  whole = complete(tilted(generators_of(solid), any_rotation(edit rng)))
+  generators = picks.map(pick => whole[Int(pick) % whole.size])
+  rotations = complete(generators)
+  expect whole.size % rotations.size == 0
+  expect rotations.all(listed => times_listed(whole, listed) == 1)
+  expect generators.all(generator => times_listed(rotations, generator) == 1)
+}
+
+test "repeated and needless generators add nothing" {
+  rotations = complete(generators_of(:cube))
+  expect complete(rotations + rotations).size == 24
+  expect complete([turn(z_axis, 360.0), Rotation.identity()]).size == 1
+}
+
+test "the size limit is exact" {
+  solid = each(Solid.all.filter(solid => solid.size > 1))
+  expect complete(generators_of(solid), Limits { max_size: solid.size }).size == solid.size
+  expect complete(generators_of(solid), Limits { max_size: solid.size - 1 }) fails DoesNotClose {
+    ..,
+  }
+}
+
+test "the default limit is 1,000" {
+  expect complete([turn(z_axis, 360.0 / 1000.0)]).size == 1000
+  expect complete([turn(z_axis, 360.0 / 1001.0)]) fails DoesNotClose { .. }
+  expect complete([turn(z_axis, 360.0 / 1001.0)], Limits { max_size: 1001 }).size == 1001
+}
+
+test "generators that never close are refused" {
+  generators: List<Rotation> = each(
+    [Rotation.from_axis_angle(z_axis, 1.0)],
+    [turn(z_axis, 90.01)],
+    [turn(z_axis, 0.001)],
+    [turn(z_axis, 90.0), turn(x_axis, 120.0)],
+    [turn(z_axis, 90.0), turn(vec3(1.0, 0.0, 0.001), 90.0)],
+  )
+
+  expect complete(generators) fails DoesNotClose { .. }
+}
+
+test "a refusal names the limits" {
+  expect "{DoesNotClose { limits: Limits { max_size: 23, tolerance: 0.001 } }}"
+    == "the generators don't close within max_size (23) rotations, at a tolerance of 0.001 radians"
+}
