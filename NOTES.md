@@ -1,7 +1,7 @@
 # Notes
 
 ## Open questions about the spec
-- **What is the size limit?** The spec gives no number. It's 1,000 rotations, and a caller can change it.
+- **What is the size limit?** The spec gives no number. It's 1,000 rotations, and a caller can change it. It's never more than 1 / tolerance, since finer steps can't be told from errors.
 - **Do rounded generators close?** A generator read from a file is never exact. Products that are within a tolerance of each other (0.00001 radians, which a caller can change) count as one rotation, and the symmetry is then made exact.
 - **What is a group?** Here, two orientations are in one group when a chain of short steps joins them (single linkage). That doesn't depend on the order of the measurements, but a group can be wider than one step.
 - **What is an average?** Here, it's the orientation with the least sum of squared distances to the measurements.

@@ -25,13 +25,20 @@ pub data Limits {
   tolerance: Tolerance = 1e-5,
 }
 
+// Returns `max_size`, or 1 / `tolerance` if that's less. The steps of a finer symmetry couldn't be
+// told from errors, so any generator at all would seem to close once its powers filled the circle.
+pub fn Limits.size_limit(self) -> MaxSize {
+  finest = (1.0 / @tolerance).round().to_int(1) else panic("the tolerance is in its range")
+  min(@max_size, finest)
+}
+
 // The generators make too many rotations, or endlessly many.
 pub data DoesNotClose { limits: Limits }
 
 DoesNotClose is Shown {
   fn text(self) -> Text {
-    "the generators don't close within max_size ({@limits.max_size}) rotations, "
-      + "at a tolerance of {@limits.tolerance} radians"
+    "the generators don't close within {@limits.size_limit()} rotations "
+      + "(max_size is {@limits.max_size}, and tolerance is {@limits.tolerance})"
   }
 }
 
@@ -40,9 +47,10 @@ DoesNotClose is Shown {
 pub type Symmetry { turns: List<Rotation> }
 
 // Completes the symmetry that the generators make. With none, the object has no symmetry.
+// Generators that are slightly off still give a symmetry that's exact, apart from rounding.
 pub fn Symmetry.generated_by(generators: [Rotation], limits: Limits = Limits {}) -> Symmetry
     fails DoesNotClose {
-  turns = closure.close(generators, limits.max_size, limits.tolerance)
+  turns = closure.complete(generators, limits.size_limit(), limits.tolerance)
     else fail DoesNotClose { limits }
 
   Symmetry { turns }

@@ -1,10 +1,26 @@
 // Completes a symmetry, by finding all the rotations that its generators make.
 
+import ./ideal
 import ./rotation { Rotation, is_near }
+
+// Returns the exact symmetry that the generators make to within `tolerance`, starting with the
+// identity, or none if it has more than `max_size` rotations or there isn't one.
+pub fn complete(generators: [Rotation], max_size: Int, tolerance: F64) -> List<Rotation>? {
+  require max_size >= 1
+
+  // The rough products would put the generators' errors into every distance, so they're only used
+  // to recognize the symmetry.
+  rough = try close(generators, max_size, tolerance)
+  exact = try close(try ideal.exact_generators(rough), rough.size, tolerance)
+  is_match =
+    exact.size == rough.size and generators.all(generator => has_near(exact, generator, tolerance))
+
+  if is_match { exact } else { none }
+}
 
 // Returns every product of the generators, starting with the identity, or none if there are more
 // than `max_size`. Inverses need no step of their own, since in a finite set each is a power.
-pub fn close(generators: [Rotation], max_size: Int, tolerance: F64) -> List<Rotation>? {
+fn close(generators: [Rotation], max_size: Int, tolerance: F64) -> List<Rotation>? {
   require max_size >= 1
 
   var found: List<Rotation> = [Rotation.identity()], done = 0

@@ -1,4 +1,5 @@
 import arrays
+import math { pi }
 import orientations { DoesNotClose, Limits, Rotation, Symmetry }
 import random
 import vectors { vec3 }
@@ -48,6 +49,52 @@ test "any of a solid's rotations generate a part of it" (solid: Solid, picks: [u
   expect generators.all(generator => times_listed(rotations, generator) == 1)
 }
 
+fn to_six_places(rotation: Rotation) -> Rotation {
+  Rotation.from_matrix(arrays.map(rotation.matrix(), row => arrays.map(row, x => x.round_to(6))))
+}
+
+fn expect_exact_symmetry(generators: [Rotation], size: Int, limits: Limits = Limits {}) {
+  rotations = complete(generators, limits)
+  expect rotations.size == size
+  for generator in generators {
+    expect times_listed(rotations, generator, limits.tolerance) == 1
+  }
+
+  for a in rotations {
+    for b in rotations.last_items(2) { expect times_listed(rotations, a.times(b)) == 1 }
+  }
+}
+
+test "generators with six decimal places give an exact symmetry" (solid: Solid, seed: u32) {
+  var rng = random.new(seed)
+  generators = tilted(generators_of(solid), any_rotation(edit rng))
+  expect_exact_symmetry(generators.map(generator => to_six_places(generator)), solid.size)
+}
+
+test "rougher generators need a wider tolerance" {
+  generators = [turn(z_axis, 90.01), turn(vec3(1.0, 0.0, 0.0002), 89.99)]
+  expect complete(generators) fails DoesNotClose { .. }
+  expect_exact_symmetry(generators, 24, Limits { tolerance: 0.01 })
+}
+
+test "exact generators close at the narrowest tolerance" (solid: Solid, seed: u32) {
+  var rng = random.new(seed)
+  generators = tilted(generators_of(solid), any_rotation(edit rng))
+  expect complete(generators, Limits { tolerance: 1e-12 }).size == solid.size
+}
+
+test "two half turns with close axes make a fine gear" {
+  step = pi / 500.0
+  flips = [turn(x_axis, 180.0), turn(vec3(step.cos(), step.sin(), 0.0), 180.0)]
+  expect_exact_symmetry(tilted(flips, turn(vec3(1.0, 2.0, 3.0), 40.0)), 1000)
+}
+
+test "products that only seem to close, at a wide tolerance, are refused" {
+  // These make 1,800 rotations, but about 500 of them leave no gap that's wider than the tolerance.
+  generators = [turn(z_axis, 0.6), turn(z_axis, 1.0)]
+  expect complete(generators, Limits { tolerance: 0.01 }) fails DoesNotClose { .. }
+}
+
 test "repeated and needless generators add nothing" {
   rotations = complete(generators_of(:cube))
   expect complete(rotations + rotations).size == 24
@@ -82,5 +129,5 @@ test "generators that never close are refused" {
 
 test "a refusal names the limits" {
   expect "{DoesNotClose { limits: Limits { max_size: 23, tolerance: 0.001 } }}"
-    == "the generators don't close within max_size (23) rotations, at a tolerance of 0.001 radians"
+    == "the generators don't close within 23 rotations (max_size is 23, and tolerance is 0.001)"
 }
