@@ -4,6 +4,7 @@
 pub module
 
 import ./inner/closure
+import ./inner/finite
 import ./inner/rotation
 
 pub type Rotation = rotation.Rotation
@@ -58,3 +59,18 @@ pub fn Symmetry.generated_by(generators: [Rotation], limits: Limits = Limits {})
 
 // Lists each rotation once, starting with the identity.
 pub fn Symmetry.rotations(self) -> List<Rotation> { @turns }
+
+// Returns the smallest angle between any equivalents of two orientations.
+pub fn Symmetry.distance(self, a: Rotation, b: Rotation) -> F64 { finite.distance(@turns, a, b) }
+
+// Returns the equivalent orientation that's the smallest turn from the identity. Orientations that
+// look the same have the same one, whichever generators the symmetry came from.
+pub fn Symmetry.standard(self, orientation: Rotation) -> Rotation {
+  @least_turn(Rotation.identity(), orientation)
+}
+
+// Returns the smallest turn, about the world's axes, for which `turn.times(from)` looks like `to`.
+// If several are as small, the one whose quaternion has the largest x, then y, then z is chosen.
+pub fn Symmetry.least_turn(self, from: Rotation, to: Rotation) -> Rotation {
+  finite.least_turn(@turns, from, to)
+}

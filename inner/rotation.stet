@@ -115,6 +115,14 @@ pub fn point(rotation: Rotation) -> Point {
   vec4(x, y, z, w)
 }
 
+// Whether `a` is the smaller turn. A tie goes to the larger x, then y, then z. Rounding never
+// breaks a tie, or two copies of a rotation that were computed differently would rank differently.
+pub fn is_before(a: Rotation, b: Rotation) -> Bool {
+  (p, q) = (a.quaternion(), b.quaternion())
+  leads = [b.angle() - a.angle(), p.x - q.x, p.y - q.y, p.z - q.z]
+  leads.first_where(lead => lead.abs() > rounding) is some(lead) and lead > 0.0
+}
+
 // Scales a vector from outside to a length of 1.
 pub fn direction_of(axis: Vector) -> Vector fails InvalidInput {
   if not axis.is_finite() { fail :not_finite }

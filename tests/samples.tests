@@ -1,6 +1,6 @@
 // Rotations for the other tests to use.
 
-import orientations { Quaternion, Rotation, Vector }
+import orientations { Quaternion, Rotation, Symmetry, Vector }
 import random
 import vectors { vec3 }
 
@@ -59,4 +59,16 @@ pub fn generators_of(solid: Solid) -> List<Rotation> {
 // The generators of the same solid, modeled at an angle to its own axes.
 pub fn tilted(generators: [Rotation], tilt: Rotation) -> List<Rotation> {
   generators.map(generator => tilt.times(generator).times(tilt.inverse()))
+}
+
+// A symmetry to test, with some of the turns that leave its object looking the same.
+pub data Sample { symmetry: Symmetry, turns: List<Rotation> }
+
+pub fn sample_of(solid: Solid, tilt: Rotation = Rotation.identity()) -> Sample {
+  symmetry = Symmetry.generated_by(tilted(generators_of(solid), tilt)) catch e { panic("{e}") }
+  Sample { symmetry, turns: symmetry.rotations() }
+}
+
+pub fn Sample.any_equivalent(self, orientation: Rotation, edit rng: random.Rng) -> Rotation {
+  orientation.times(@turns[rng.below(@turns.size)])
 }

@@ -1,0 +1,45 @@
+// Compares orientations under a symmetry that's a list of turns.
+//
+// The equivalent `to.times(turn)` is nearest to `from` when `turn` is nearest to the difference
+// between them. So a search costs one dot product for each turn, and only the winner is multiplied.
+
+import ./rotation { Rotation, is_before, point, rounding }
+
+pub fn distance(turns: [Rotation], from: Rotation, to: Rotation) -> F64 {
+  require turns.size >= 1
+
+  difference = to.inverse().times(from)
+  turns[nearest(turns, difference)].angle_to(difference)
+}
+
+pub fn least_turn(turns: [Rotation], from: Rotation, to: Rotation) -> Rotation {
+  require turns.size >= 1
+
+  difference = to.inverse().times(from)
+  winner = nearest(turns, difference)
+  tied = closeness(turns[winner], difference) - rounding
+  var least = to.times(turns[winner]).times(from.inverse())
+  for at, turn in turns {
+    if closeness(turn, difference) < tied or at == winner { continue }
+    rival = to.times(turn).times(from.inverse())
+    if is_before(rival, least) { least = rival }
+  }
+
+  least
+}
+
+// Returns the position of the turn that's nearest to `wanted`.
+fn nearest(turns: [Rotation], wanted: Rotation) -> Int {
+  require turns.size >= 1
+
+  var best = 0, best_closeness = closeness(turns[0], wanted)
+  for at in 1..turns.size {
+    next = closeness(turns[at], wanted)
+    if next > best_closeness { (best, best_closeness) = (at, next) }
+  }
+
+  best
+}
+
+// Returns the cosine of half the angle between two rotations.
+fn closeness(a: Rotation, b: Rotation) -> F64 { point(a).dot(point(b)).abs() }
