@@ -6,11 +6,13 @@ pub module
 import ./inner/closure
 import ./inner/finite
 import ./inner/rotation
+import ./inner/round
 
 pub type Rotation = rotation.Rotation
 pub type Quaternion = rotation.Quaternion
 pub type Vector = rotation.Vector
 pub type InvalidInput = rotation.InvalidInput
+pub type Ends = round.Ends
 
 pub type MaxSize = Int where it >= 1
 
@@ -45,7 +47,9 @@ DoesNotClose is Shown {
 
 // The turns that leave an object looking the same, in the object's own axes. For each such turn,
 // the orientations `pose` and `pose.times(turn)` are equivalent.
-pub type Symmetry { turns: List<Rotation> }
+pub type Symmetry { kind: Kind }
+
+type Kind = finite(List<Rotation>) | round(round.Axis)
 
 // Completes the symmetry that the generators make. With none, the object has no symmetry.
 // Generators that are slightly off still give a symmetry that's exact, apart from rounding.
@@ -54,14 +58,31 @@ pub fn Symmetry.generated_by(generators: [Rotation], limits: Limits = Limits {})
   turns = closure.complete(generators, limits.size_limit(), limits.tolerance)
     else fail DoesNotClose { limits }
 
-  Symmetry { turns }
+  Symmetry { kind: :finite(turns) }
 }
 
-// Lists each rotation once, starting with the identity.
-pub fn Symmetry.rotations(self) -> List<Rotation> { @turns }
+// The symmetry of an object that looks the same after any turn about `axis`, which is in the
+// object's own axes and may have any length but zero.
+pub fn Symmetry.round(axis: Vector, ends: Ends) -> Symmetry fails InvalidInput {
+  Symmetry { kind: :round(round.Axis { direction: rotation.direction_of(axis), ends }) }
+}
+
+// Lists each rotation once, starting with the identity. Returns none for a round object, which has
+// endlessly many.
+pub fn Symmetry.rotations(self) -> List<Rotation>? {
+  match @kind {
+    :finite(turns) => turns
+    :round(_) => none
+  }
+}
 
 // Returns the smallest angle between any equivalents of two orientations.
-pub fn Symmetry.distance(self, a: Rotation, b: Rotation) -> F64 { finite.distance(@turns, a, b) }
+pub fn Symmetry.distance(self, a: Rotation, b: Rotation) -> F64 {
+  match @kind {
+    :finite(turns) => finite.distance(turns, a, b)
+    :round(axis) => round.distance(axis, a, b)
+  }
+}
 
 // Returns the equivalent orientation that's the smallest turn from the identity. Orientations that
 // look the same have the same one, whichever generators the symmetry came from.
@@ -72,5 +93,8 @@ pub fn Symmetry.standard(self, orientation: Rotation) -> Rotation {
 // Returns the smallest turn, about the world's axes, for which `turn.times(from)` looks like `to`.
 // If several are as small, the one whose quaternion has the largest x, then y, then z is chosen.
 pub fn Symmetry.least_turn(self, from: Rotation, to: Rotation) -> Rotation {
-  finite.least_turn(@turns, from, to)
+  match @kind {
+    :finite(turns) => finite.least_turn(turns, from, to)
+    :round(axis) => round.least_turn(axis, from, to)
+  }
 }

@@ -1,7 +1,9 @@
 import orientations { Quaternion, Rotation, Symmetry }
 import random
 import vectors { vec3 }
-import ./samples { Sample, Solid, any_rotation, is_same, sample_of, turn, x_axis, y_axis, z_axis }
+import ./samples {
+  Sample, Shape, Solid, all_shapes, any_rotation, is_same, sample_of, turn, x_axis, y_axis, z_axis,
+}
 
 // The textbook angle between two matrices, from the trace. It's only good to about 1e-7.
 fn plain_angle(a: Rotation, b: Rotation) -> F64 {
@@ -26,7 +28,7 @@ fn plain_distance(sample: Sample, a: Rotation, b: Rotation) -> F64 {
 }
 
 fn degrees_apart(solid: Solid, a: Rotation, b: Rotation) -> F64 {
-  sample_of(solid).symmetry.distance(a, b).to_degrees().round_to(9)
+  sample_of(:solid(solid)).symmetry.distance(a, b).to_degrees().round_to(9)
 }
 
 test "distances that are known" {
@@ -55,7 +57,7 @@ test "a tiny distance keeps its digits" {
 
 test "a distance is the least angle between any equivalents" (solid: Solid, seed: u32) {
   var rng = random.new(seed)
-  sample = sample_of(solid, any_rotation(edit rng))
+  sample = sample_of(:solid(solid), any_rotation(edit rng))
   (a, b) = (any_rotation(edit rng), any_rotation(edit rng))
   expect (sample.symmetry.distance(a, b) - plain_distance(sample, a, b)).abs() < 1e-7
 }
@@ -80,14 +82,14 @@ fn expect_rules_hold(sample: Sample, a: Rotation, b: Rotation, edit rng: random.
   expect is_same(symmetry.standard(other_a), standard)
 }
 
-test "equivalents give the same distance, least turn and standard" (solid: Solid, seed: u32) {
+test "equivalents give the same distance, least turn and standard" (shape: Shape, seed: u32) {
   var rng = random.new(seed)
-  sample = sample_of(solid, any_rotation(edit rng))
+  sample = sample_of(shape, any_rotation(edit rng))
   expect_rules_hold(sample, any_rotation(edit rng), any_rotation(edit rng), edit rng)
 }
 
 test "equivalents agree even where several turns are equally small" {
-  sample = sample_of(each(Solid.all))
+  sample = sample_of(each(all_shapes()))
   var rng = random.new(1)
   for axis in [x_axis, y_axis, z_axis, vec3(1.0, 1.0, 0.0), vec3(1.0, 1.0, 1.0)] {
     for degrees in 0..360 by 15 {
@@ -110,9 +112,9 @@ test "a tie goes to the positive turn, whichever generators were given" {
   expect is_same(cube.standard(turn(z_axis, each(45.0, -45.0, 135.0))), turn(z_axis, 45.0))
 }
 
-test "no detour is shorter than the distance" (solid: Solid, seed: u32) {
+test "no detour is shorter than the distance" (shape: Shape, seed: u32) {
   var rng = random.new(seed)
-  symmetry = sample_of(solid).symmetry
+  symmetry = sample_of(shape).symmetry
   (a, b, c) = (any_rotation(edit rng), any_rotation(edit rng), any_rotation(edit rng))
   expect symmetry.distance(a, c) <= symmetry.distance(a, b) + symmetry.distance(b, c) + 1e-13
 }

@@ -6,7 +6,7 @@ import vectors { vec3 }
 import ./samples { Solid, any_rotation, generators_of, tilted, turn, x_axis, y_axis, z_axis }
 
 fn complete(generators: [Rotation], limits: Limits = Limits {}) -> List<Rotation> {
-  Symmetry.generated_by(generators, limits).rotations()
+  Symmetry.generated_by(generators, limits).rotations() else panic("generators give a list")
 }
 
 fn times_listed(rotations: [Rotation], wanted: Rotation, tolerance: F64 = 1e-13) -> Int {

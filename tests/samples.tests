@@ -64,9 +64,23 @@ pub fn tilted(generators: [Rotation], tilt: Rotation) -> List<Rotation> {
 // A symmetry to test, with some of the turns that leave its object looking the same.
 pub data Sample { symmetry: Symmetry, turns: List<Rotation> }
 
-pub fn sample_of(solid: Solid, tilt: Rotation = Rotation.identity()) -> Sample {
-  symmetry = Symmetry.generated_by(tilted(generators_of(solid), tilt)) catch e { panic("{e}") }
-  Sample { symmetry, turns: symmetry.rotations() }
+pub type Shape = solid(Solid) | cone | rod
+
+pub fn all_shapes() -> List<Shape> { Solid.all.map(solid => Shape.solid(solid)) + [:cone, :rod] }
+
+// Until it's tilted, a round shape's axis is z.
+pub fn sample_of(shape: Shape, tilt: Rotation = Rotation.identity()) -> Sample {
+  spins = List.filled_by(24, step => turn(z_axis, F64(step) * 15.0))
+  flips = spins.map(spin => spin.times(turn(x_axis, 180.0)))
+  axis = tilt.rotate(z_axis)
+  match shape {
+    :cone => Sample { symmetry: Symmetry.round(axis, :different), turns: tilted(spins, tilt) }
+    :rod => Sample { symmetry: Symmetry.round(axis, :alike), turns: tilted(spins + flips, tilt) }
+    :solid(solid) => {
+      symmetry = Symmetry.generated_by(tilted(generators_of(solid), tilt))
+      Sample { symmetry, turns: symmetry.rotations() else panic("generators give a list") }
+    }
+  }
 }
 
 pub fn Sample.any_equivalent(self, orientation: Rotation, edit rng: random.Rng) -> Rotation {

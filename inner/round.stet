@@ -1,0 +1,50 @@
+// Compares orientations of an object with a round axis, where all that shows is which way the axis
+// points.
+
+import math { pi }
+import vectors { vec3 }
+import ./rotation { Rotation, Vector, about, is_before, rounding }
+
+// A cone's ends differ. A plain rod's are alike, so it also looks the same end over end.
+pub type Ends = different | alike
+
+// The direction is in the object's own axes, and has a length of 1.
+pub data Axis { direction: Vector, ends: Ends }
+
+pub fn distance(axis: Axis, from: Rotation, to: Rotation) -> F64 {
+  (start, goal) = (from.rotate(axis.direction), to.rotate(axis.direction))
+  along = match axis.ends {
+    :different => start.dot(goal)
+    :alike => start.dot(goal).abs()
+  }
+
+  start.cross(goal).length().atan2(along)
+}
+
+pub fn least_turn(axis: Axis, from: Rotation, to: Rotation) -> Rotation {
+  (start, goal) = (from.rotate(axis.direction), to.rotate(axis.direction))
+  along = start.dot(goal)
+  if axis.ends is :different or along > rounding { return swing(start, goal) }
+  if along < -rounding { return swing(start, -goal) }
+
+  (forward, backward) = (swing(start, goal), swing(start, -goal))
+  if is_before(backward, forward) { backward } else { forward }
+}
+
+// Returns the least turn that takes one direction to another.
+fn swing(start: Vector, goal: Vector) -> Rotation {
+  // This equals start × goal, but stays square to `start` when the two are nearly opposite.
+  hinge = start.cross(start + goal)
+  (across, along) = (hinge.length(), start.dot(goal))
+  if along < 0.0 and across <= rounding { return about(standard_hinge(start), pi) }
+  about(hinge.normalize() else return Rotation.identity(), across.atan2(along))
+}
+
+// Any half turn that's square to a direction reverses it. This picks the one that `is_before`
+// would, whose axis has the largest x, or failing that the largest y.
+fn standard_hinge(direction: Vector) -> Vector {
+  is_along_x = vec3(1.0, 0.0, 0.0).cross(direction).length() <= rounding
+  wanted = if is_along_x { vec3(0.0, 1.0, 0.0) } else { vec3(1.0, 0.0, 0.0) }
+  hinge = direction.cross(wanted.cross(direction))
+  hinge / hinge.length()
+}
