@@ -3,9 +3,14 @@
 
 pub module
 
+part average
+
+import math { pi }
+import random
+import vectors { vec3 }
 import ./inner/closure
 import ./inner/finite
-import ./inner/rotation
+import ./inner/rotation { rounding }
 import ./inner/round
 
 pub type Rotation = rotation.Rotation

@@ -1,6 +1,8 @@
 // Rotations in three dimensions. Numbers are checked as they come in, so code that's given a
 // Rotation never has to ask whether it's a valid one.
 
+import math { tau }
+import random
 import vectors { vec3, vec4 }
 import extra/space { Mat3, Quat }
 
@@ -137,6 +139,21 @@ pub fn about(direction: Vector, angle: F64) -> Rotation {
   half = angle / 2.0
   along = direction * half.sin_full_range()
   normalized(Quat { parts: [along.x, along.y, along.z, half.cos_full_range()] })
+}
+
+// Returns the axis times the angle.
+pub fn to_vector(rotation: Rotation) -> Vector {
+  (rotation.axis() else return vec3(0.0, 0.0, 0.0)) * rotation.angle()
+}
+
+// Undoes `to_vector`.
+pub fn from_vector(vector: Vector) -> Rotation { normalized(Quat.from_rotation_vector(vector)) }
+
+// Draws a rotation, with each equally likely (Shoemake's method).
+pub fn uniform(edit rng: random.Rng) -> Rotation {
+  (share, first, second) = (rng.float(), tau * rng.float(), tau * rng.float())
+  (a, b) = (share.sqrt(), (1.0 - share).sqrt())
+  normalized(Quat { parts: [a * first.sin(), a * first.cos(), b * second.sin(), b * second.cos()] })
 }
 
 // Products are normalized too, so that a long chain of them doesn't drift.

@@ -86,3 +86,9 @@ pub fn sample_of(shape: Shape, tilt: Rotation = Rotation.identity()) -> Sample {
 pub fn Sample.any_equivalent(self, orientation: Rotation, edit rng: random.Rng) -> Rotation {
   orientation.times(@turns[rng.below(@turns.size)])
 }
+
+// Returns an orientation that's up to `degrees` from `center`, as any of its equivalents.
+pub fn Sample.any_near(self, center: Rotation, degrees: F64, edit rng: random.Rng) -> Rotation {
+  error = turn(any_vector(edit rng), degrees * rng.float())
+  @any_equivalent(error.times(center), edit rng)
+}
