@@ -3,14 +3,15 @@
 
 pub module
 
-part average
+part average, groups
 
 import math { pi }
 import random
-import vectors { vec3 }
+import vectors { Vec4, vec3, vec4 }
 import ./inner/closure
 import ./inner/finite
-import ./inner/rotation { rounding }
+import ./inner/pool { Pool }
+import ./inner/rotation { Point, rounding }
 import ./inner/round
 
 pub type Rotation = rotation.Rotation
