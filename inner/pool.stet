@@ -3,7 +3,6 @@
 // It's a k-d tree that skips branches once they're empty. So a dense cluster is read about once,
 // where listing each point's neighbors would read it once for every point in it.
 
-import vectors { vec4 }
 import ./rotation { Point, rounding }
 
 const leaf_size = 16
@@ -34,8 +33,7 @@ pub fn Pool.take_near(edit self, center: Point, radius: F64, edit taken: List<In
   }
 }
 
-// Adds a node after its children, and returns its position. Each fork halves the longest side of
-// its box, so with points of length 1 and no side cut below `rounding`, the depth is under 170.
+// Adds a node after its children, and returns its position.
 fn Pool.add_node(edit self, span: Span) -> Int {
   var low = @entries[span.start].point, high = low
   for entry in @entries[span.start..span.end] {
@@ -47,6 +45,9 @@ fn Pool.add_node(edit self, span: Span) -> Int {
     axis = (high - low).dominant_axis()
     middle = (low + high).component(axis) / 2.0
     split = span.start + partition(edit @entries[span.start..span.end], axis, middle)
+
+    // allow(may-not-terminate): each fork halves the longest side of its box, and no side is cut
+    // below `rounding`. So for points of length 1, the depth is under 170.
     left = @add_node(Span { start: span.start, end: split })
     content = :fork(left, @add_node(Span { start: split, end: span.end }))
   }
@@ -76,6 +77,7 @@ fn Pool.take_from(edit self, at: Int, center: Point, radius_squared: F64, edit t
   match node.content {
     :empty => {}
     :fork(left, right) => {
+      // allow(may-not-terminate): this goes no deeper than `add_node` did.
       @take_from(left, center, radius_squared, edit taken)
       @take_from(right, center, radius_squared, edit taken)
       if @nodes[left].content is :empty and @nodes[right].content is :empty {

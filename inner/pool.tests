@@ -1,4 +1,5 @@
 import random
+import vectors { vec4 }
 
 // Coordinates come from a few values, so that there are ties and repeated points.
 fn any_point(edit rng: random.Rng) -> Point {
