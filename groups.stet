@@ -11,11 +11,15 @@ pub type Gap = F64 where it >= 0.0
 // than `max_gap` radians. A step that's only over by rounding counts, so a gap of 0 groups those
 // that look the same. Members are in order, and groups are in the order of their first members.
 pub fn Symmetry.groups(self, measurements: [Rotation], max_gap: Gap) -> List<List<Int>> {
+  claim is_partition(result, measurements.size)
+
   gather(@first_members(measurements, max_gap))
 }
 
 // Returns, for each measurement, the position of the first one in its group.
 fn Symmetry.first_members(self, measurements: [Rotation], max_gap: Gap) -> List<Int> {
+  claim result.size == measurements.size
+
   points = measurements.map(measured => @point(measured))
   radius = @gap_between_points(min(max_gap, pi)) + rounding
   var pool = Pool.new(points), firsts = List.filled<Int?>(points.size, none), reached = List<Int>()
@@ -33,9 +37,23 @@ fn Symmetry.first_members(self, measurements: [Rotation], max_gap: Gap) -> List<
 
 // Lists the positions that have each label.
 fn gather(labels: [Int]) -> List<List<Int>> {
+  claim is_partition(result, labels.size)
+
   var groups = Map<Int, List<Int>>()
-  for at, label in labels { groups.get_or_insert(label, []).push(at) }
+  for at, label in labels {
+    invariant is_partition(groups.values(), at)
+
+    groups.get_or_insert(label, []).push(at)
+  }
+
   groups.values()
+}
+
+// Each position below `count` is listed exactly once, nothing else is, and no group is empty.
+spec fn is_partition(groups: [List<Int>], count: Int) -> Bool {
+  (every group in groups { group.size > 0 }) and every at: Int {
+    groups.sum(group => group.count(member => member == at)) == if 0 <= at < count { 1 } else { 0 }
+  }
 }
 
 // Any of an orientation's points would do. Keeping the standard ones puts them all in one small

@@ -61,6 +61,13 @@ type Kind = finite(List<Rotation>) | round(round.Axis)
 // Generators that are slightly off still give a symmetry that's exact, apart from rounding.
 pub fn Symmetry.generated_by(generators: [Rotation], limits: Limits = Limits {}) -> Symmetry
     fails DoesNotClose {
+  claim if succeeds {
+    result.rotations() is some(listed)
+      and 1 <= listed.size <= limits.max_size
+      and closure.has_no_repeats(listed, limits.tolerance)
+      and every generator in generators { closure.lists(listed, generator, limits.tolerance) }
+  }
+
   turns = closure.complete(generators, limits.size_limit(), limits.tolerance)
     else fail DoesNotClose { limits }
 

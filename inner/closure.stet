@@ -8,6 +8,12 @@ import ./rotation { Rotation, is_near }
 pub fn complete(generators: [Rotation], max_size: Int, tolerance: F64) -> List<Rotation>? {
   require max_size >= 1
 
+  claim if result is some(turns) {
+    1 <= turns.size <= max_size
+      and has_no_repeats(turns, tolerance)
+      and every generator in generators { lists(turns, generator, tolerance) }
+  }
+
   // The rough products would put the generators' errors into every distance, so they're only used
   // to recognize the symmetry.
   rough = try close(generators, max_size, tolerance)
@@ -23,9 +29,17 @@ pub fn complete(generators: [Rotation], max_size: Int, tolerance: F64) -> List<R
 fn close(generators: [Rotation], max_size: Int, tolerance: F64) -> List<Rotation>? {
   require max_size >= 1
 
+  claim if result is some(turns) {
+    1 <= turns.size <= max_size and has_no_repeats(turns, tolerance)
+  }
+
   var found: List<Rotation> = [Rotation.identity()], done = 0
   while done < found.size {
+    invariant 1 <= found.size <= max_size and has_no_repeats(found, tolerance)
+
     for generator in generators {
+      invariant 1 <= found.size <= max_size and has_no_repeats(found, tolerance)
+
       product = found[done].times(generator)
       if has_near(found, product, tolerance) { continue }
       if found.size == max_size { return none }
@@ -40,4 +54,14 @@ fn close(generators: [Rotation], max_size: Int, tolerance: F64) -> List<Rotation
 
 fn has_near(rotations: [Rotation], wanted: Rotation, tolerance: F64) -> Bool {
   rotations.any(listed => is_near(listed, wanted, tolerance))
+}
+
+pub spec fn has_no_repeats(turns: [Rotation], tolerance: F64) -> Bool {
+  every later in 0..turns.size {
+    every earlier in 0..later { not is_near(turns[earlier], turns[later], tolerance) }
+  }
+}
+
+pub spec fn lists(turns: [Rotation], wanted: Rotation, tolerance: F64) -> Bool {
+  any turn in turns { is_near(turn, wanted, tolerance) }
 }

@@ -32,8 +32,16 @@ pub fn least_turn(turns: [Rotation], from: Rotation, to: Rotation) -> Rotation {
 fn nearest(turns: [Rotation], wanted: Rotation) -> Int {
   require turns.size >= 1
 
+  claim 0 <= result < turns.size
+  claim every turn in turns {
+    not (closeness(turn, wanted) > closeness(turns[result], wanted))
+  }
+
   var best = 0, best_closeness = closeness(turns[0], wanted)
   for at in 1..turns.size {
+    invariant 0 <= best < at and identical(best_closeness, closeness(turns[best], wanted))
+    invariant every turn in turns[..at] { not (closeness(turn, wanted) > best_closeness) }
+
     next = closeness(turns[at], wanted)
     if next > best_closeness { (best, best_closeness) = (at, next) }
   }

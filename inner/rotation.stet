@@ -35,12 +35,18 @@ pub fn Rotation.identity() -> Rotation { Rotation { unit: Quat.identity() } }
 // Returns the rotation by `angle` radians, counterclockwise as seen from the tip of `axis`. The
 // axis may have any length but zero.
 pub fn Rotation.from_axis_angle(axis: Vector, angle: F64) -> Rotation fails InvalidInput {
+  claim fails == (not angle.is_finite() or not is_direction(axis))
+
   if not angle.is_finite() { fail :not_finite }
   about(direction_of(axis), angle)
 }
 
 // The quaternion may have any length but zero, and either sign.
 pub fn Rotation.from_quaternion(q: Quaternion) -> Rotation fails InvalidInput {
+  claim fails
+    == ([q.w, q.x, q.y, q.z].any(part => not part.is_finite())
+      or [q.w, q.x, q.y, q.z].all(part => part == 0.0))
+
   parts = vec4(q.x, q.y, q.z, q.w)
   if not parts.is_finite() { fail :not_finite }
 
@@ -127,6 +133,8 @@ pub fn is_before(a: Rotation, b: Rotation) -> Bool {
 
 // Scales a vector from outside to a length of 1.
 pub fn direction_of(axis: Vector) -> Vector fails InvalidInput {
+  claim succeeds == is_direction(axis)
+
   if not axis.is_finite() { fail :not_finite }
   largest = axis.max_abs_component()
   if largest == 0.0 { fail :zero_length }
@@ -159,4 +167,11 @@ pub fn uniform(edit rng: random.Rng) -> Rotation {
 // Products are normalized too, so that a long chain of them doesn't drift.
 fn normalized(q: Quat<F64>) -> Rotation {
   Rotation { unit: q.normalize() else panic("the quaternion's length is near 1") }
+}
+
+pub spec fn is_direction(v: Vector) -> Bool {
+  v.x.is_finite()
+    and v.y.is_finite()
+    and v.z.is_finite()
+    and (v.x != 0.0 or v.y != 0.0 or v.z != 0.0)
 }
