@@ -14,6 +14,7 @@ pub const rounding = 1e-12
 
 // A rotation about the origin. As an orientation, it takes the object's own axes to the world's.
 pub type Rotation { unit: Quat<F64> }
+  claim is_unit(@unit.parts)
 
 // A quaternion's four numbers, of which w is the real part.
 pub data Quaternion { w: F64, x: F64, y: F64, z: F64 }
@@ -97,13 +98,15 @@ pub fn Rotation.angle(self) -> F64 {
 // Returns the unit axis that goes with `angle`, or none if the angle is 0.
 pub fn Rotation.axis(self) -> Vector? {
   q = @quaternion()
-  vec3(q.x, q.y, q.z).normalize()
+
+  // If the angle is so small that its square has lost digits, once isn't enough.
+  (try vec3(q.x, q.y, q.z).normalize()).normalize()
 }
 
 // Returns the rotation that does `first` and then this one, like the product of their matrices.
 pub fn Rotation.times(self, first: Rotation) -> Rotation { normalized(@unit.times(first.unit)) }
 
-pub fn Rotation.inverse(self) -> Rotation { Rotation { unit: @unit.inverse() } }
+pub fn Rotation.inverse(self) -> Rotation { normalized(@unit.inverse()) }
 
 pub fn Rotation.rotate(self, vector: Vector) -> Vector { @unit.rotate(vector) }
 
@@ -113,6 +116,9 @@ pub fn Rotation.angle_to(self, other: Rotation) -> F64 { @inverse().times(other)
 // Whether two rotations are within a small angle of each other. The gap between two unit
 // quaternions of the same sign is half that angle.
 pub fn is_near(a: Rotation, b: Rotation, tolerance: F64) -> Bool {
+  // Neither a copy of a rotation nor its quaternion's negative can pass for another rotation.
+  claim if tolerance >= 1e-12 and is_same_turn(a.unit.parts, b.unit.parts) { result }
+
   limit = tolerance * tolerance / 4.0
   (point(a) - point(b)).length_squared() <= limit or (point(a) + point(b)).length_squared() <= limit
 }
@@ -166,7 +172,13 @@ pub fn uniform(edit rng: random.Rng) -> Rotation {
 
 // Products are normalized too, so that a long chain of them doesn't drift.
 fn normalized(q: Quat<F64>) -> Rotation {
-  Rotation { unit: q.normalize() else panic("the quaternion's length is near 1") }
+  [x, y, z, w] = q.parts
+  squared = x * x + y * y + z * z + w * w
+  is_in_range = x.abs() <= 2.0 and y.abs() <= 2.0 and z.abs() <= 2.0 and w.abs() <= 2.0
+  if not (is_in_range and squared >= 0.5) { panic("each caller passes a length of about 1 to 2") }
+
+  length = squared.sqrt()
+  Rotation { unit: Quat { parts: [x / length, y / length, z / length, w / length] } }
 }
 
 pub spec fn is_direction(v: Vector) -> Bool {
@@ -174,4 +186,13 @@ pub spec fn is_direction(v: Vector) -> Bool {
     and v.y.is_finite()
     and v.z.is_finite()
     and (v.x != 0.0 or v.y != 0.0 or v.z != 0.0)
+}
+
+spec fn is_unit(parts: [F64; 4]) -> Bool {
+  [x, y, z, w] = parts
+  (x * x + y * y + z * z + w * w - 1.0).abs() <= 1e-14
+}
+
+spec fn is_same_turn(a: [F64; 4], b: [F64; 4]) -> Bool {
+  (every at in 0..4 { a[at] == b[at] }) or every at in 0..4 { a[at] == -b[at] }
 }

@@ -43,6 +43,12 @@ test "a tiny angle keeps its digits" {
   expect Rotation.identity().axis() is none
 }
 
+test "an axis has a length of 1, and is only missing when the angle is 0" {
+  tiny = Rotation.from_axis_angle(vec3(1.0, 2.0, 3.0), each(1e-100, 1e-160, 1e-200, 1e-320))
+  expect (tiny.axis() is none) == (tiny.angle() == 0.0)
+  if tiny.axis() is some(axis) { expect (axis.length() - 1.0).abs() < 1e-15 }
+}
+
 test "huge and tiny lengths are accepted" {
   size = each(5e-324, 1e-200, 1e200, F64.max_value())
   third = turn(vec3(1.0, 1.0, 1.0), 120.0)
