@@ -38,8 +38,6 @@ fn close(generators: [Rotation], max_size: Int, tolerance: F64) -> List<Rotation
     invariant 1 <= found.size <= max_size and has_no_repeats(found, tolerance)
 
     for generator in generators {
-      invariant 1 <= found.size <= max_size and has_no_repeats(found, tolerance)
-
       product = found[done].times(generator)
       if has_near(found, product, tolerance) { continue }
       if found.size == max_size { return none }
