@@ -1,6 +1,5 @@
-import arrays
 import math { pi }
-import orientations { DoesNotClose, Limits, Rotation, Symmetry }
+import orientations { DoesNotClose, Limits, Rotation, Symmetry, Vector }
 import random
 import vectors { vec3 }
 import ./samples { Solid, any_rotation, generators_of, tilted, turn, x_axis, y_axis, z_axis }
@@ -13,6 +12,8 @@ fn times_listed(rotations: [Rotation], wanted: Rotation, tolerance: F64 = 1e-13)
   rotations.count(listed => listed.angle_to(wanted) <= tolerance)
 }
 
+fn row_of(vector: Vector) -> [F64; 3] { [vector.x, vector.y, vector.z] }
+
 test "a cube's rotations are the 24 matrices that permute the axes and don't mirror" {
   rotations = complete(generators_of(:cube))
   expect rotations.size == 24
@@ -20,7 +21,7 @@ test "a cube's rotations are the 24 matrices that permute the axes and don't mir
   axes = [x_axis, y_axis, z_axis, -x_axis, -y_axis, -z_axis]
   for first in axes {
     for second in axes.filter(axis => axis.dot(first) == 0.0) {
-      rows = arrays.map([first, second, first.cross(second)], row => [row.x, row.y, row.z])
+      rows = [row_of(first), row_of(second), row_of(first.cross(second))]
       expect times_listed(rotations, Rotation.from_matrix(rows)) == 1
     }
   }
@@ -50,7 +51,12 @@ test "any of a solid's rotations generate a part of it" (solid: Solid, picks: [u
 }
 
 fn to_six_places(rotation: Rotation) -> Rotation {
-  Rotation.from_matrix(arrays.map(rotation.matrix(), row => arrays.map(row, x => x.round_to(6))))
+  var rows = rotation.matrix()
+  for edit row in rows {
+    for edit element in row { element = element.round_to(6) }
+  }
+
+  Rotation.from_matrix(rows)
 }
 
 fn expect_exact_symmetry(generators: [Rotation], size: Int, limits: Limits = Limits {}) {
