@@ -14,3 +14,13 @@
 5. A standard representative looks the same as the orientation that it stands for.
 6. Every measurement is in exactly one group, and two that are close are never in different groups.
 7. A bad number, such as a NaN or a mirror's matrix, is refused where it comes in, and never turns into an answer.
+
+## Other rules that a user would notice
+- Rounding means 1e-12. Turns whose angles are that close tie, and a step that's over `max_gap` by only a few times that still joins a group.
+- Of least turns or standards that tie, the one whose quaternion has the largest x, then y, then z is chosen. So a cube at -45° about z has the standard +45°.
+- A quaternion is given with the sign that makes w positive, or for a half turn, the first of x, y and z that isn't zero.
+- `rotations()` starts with the identity. A generator that's within the tolerance of the identity adds nothing.
+- An average is given as a standard representative. If several are equally good, one is returned, and it doesn't depend on the order of the poses.
+- The search for an average takes at most 200 steps from a start, so for poses with almost no center it can stop short of the exact one.
+- A group's members are in order, and groups are in the order of their first members.
+- A `max_gap` that's negative or NaN, a `max_size` under 1, or a `tolerance` outside 1e-12 to 0.01 is the caller's mistake, and panics. `Gap.of`, `MaxSize.of` and `Tolerance.of` check a number from outside.

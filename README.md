@@ -1,3 +1,76 @@
 # orientations
+A Stet package that compares, averages and groups the orientations of an object that looks the same after certain turns, such as a cube, a prism, a crystal or a round pin. A cube at 1° and a cube at 89° are 2° apart, and their average is 0°.
 
-Compares, averages and groups three-dimensional rotations of objects that have symmetry.
+Add it with `stet add DIR shapes/orientations`, where DIR is this folder. It uses Stet's extra/space.
+
+```stet
+import math { pi }
+import shapes/orientations { Rotation, Symmetry }
+import vectors { vec3 }
+
+fn main() {
+  (x_axis, z_axis) = (vec3(1.0, 0.0, 0.0), vec3(0.0, 0.0, 1.0))
+  cube = Symmetry.generated_by([
+    Rotation.from_axis_angle(x_axis, pi / 2.0),
+    Rotation.from_axis_angle(z_axis, pi / 2.0),
+  ])
+
+  poses = [1.0, 89.0, 40.0].map(degrees => Rotation.from_axis_angle(z_axis, degrees.to_radians()))
+  Console.print(cube.distance(poses[0], poses[1]).to_degrees().to_fixed(1))  // 2.0
+
+  for members in cube.groups(poses, F64(5).to_radians()) {
+    average = cube.average(members.map(at => poses[at])) else panic("no group is empty")
+    angle = average.orientation.angle().to_degrees()
+    Console.print("{members} at {angle.to_fixed(1)}")  // [0, 1] at 0.0, and then [2] at 40.0
+  }
+}
+```
+demo/main.stet is a longer example, which `stet build demo/main.stet -o tmp/demo` builds.
+
+## Rotations
+Angles are in radians. An orientation is the `Rotation` that takes the object's own axes to the world's. If your data goes the other way, as crystallographers' orientation matrices usually do, call `inverse()` on it first.
+
+Make one with `Rotation.identity()`, `from_axis_angle`, `from_quaternion` or `from_matrix`. The last three fail with `InvalidInput` for a NaN, an infinity, a length of zero, or a matrix that mirrors or stretches. A rotation has `angle()`, `axis()`, `quaternion()`, `matrix()`, `inverse()`, `rotate(vector)`, `angle_to(other)` and `times(first)`.
+
+## Symmetries
+A symmetry is given in the object's own axes, so `pose` and `pose.times(turn)` look the same for each of its turns.
+
+| Object | Symmetry | Rotations |
+|-|-|-|
+| No symmetry | `Symmetry.generated_by([])` | 1 |
+| Pyramid or propeller with n sides | Generated by 1/n of a turn about its axis | n |
+| Prism with n sides | That, and a half turn about the middle of a side | 2n |
+| Cube | Generated by quarter turns about two of its axes | 24 |
+| Cone, or pin with a head | `Symmetry.round(axis, :different)` | Endless |
+| Plain rod | `Symmetry.round(axis, :alike)` | Endless |
+
+`generated_by` fails with `DoesNotClose` if the generators make more than 1,000 rotations. Products within 0.00001 radians count as one rotation, which suits generators with six decimal places, and the symmetry is then made exact. To change either number, pass `Limits { max_size: 5000, tolerance: 1e-4 }`. A symmetry can't have more than 1 / `tolerance` rotations.
+
+| Call | What it returns |
+|-|-|
+| `rotations()` | Each of the symmetry's rotations once, or none if it's round. |
+| `distance(a, b)` | The smallest angle between any equivalents of the two. |
+| `least_turn(from, to)` | The smallest turn, about the world's axes, for which `turn.times(from)` looks like `to`. |
+| `standard(pose)` | The equivalent that's the smallest turn from the identity. |
+| `average(poses)` | The orientation with the least sum of squared distances to them, and its `spread`, which is the root mean square of those distances. It's none for an empty list. |
+| `groups(poses, max_gap)` | Lists of positions in `poses`. Two share a group when a chain of poses joins them with no step over `max_gap`, so a group can be wider than that. |
+
+- **Compare poses with `distance`, and not by their standards.** Cubes at 44° and 46° are close, but their standards are 44° and -44°. Any choice of representatives has such a seam. A cone's is at upside down, and near there its standard magnifies rounding errors.
+- **Look at an average's `spread`.** The average is the true best when every pose is within 15° of the first for a cube, 30° for a round object, or in general a sixth of the symmetry's smallest turn. Otherwise it's the best that a search from 64 starts finds. On poses that were wholly random, that missed the best in up to a sixth of trials, with a spread that was at most 1.3% too large.
+
+## Speed
+For a million cubes on one core, distances take 0.1 s and groups take 1 to 2 s. An average takes under a second if the poses are close together, and about 30 s if they're wholly random. A symmetry of 10,000 rotations is completed in 0.1 s, and one of 100,000 in 8 s. bench/main.stet measures these.
+
+## What's proved, and what's tested
+Proved, for calls that return:
+- A completed symmetry is within the size limit, and lists no rotation twice.
+- `groups` puts every pose in exactly one group, and no group is empty.
+- An axis and angle, or a quaternion, is refused exactly when a number isn't finite or the length is zero.
+
+Checked on every call, with a proof that the check is enough: a `Rotation` always holds a quaternion of length 1, to within rounding, and so never a NaN.
+
+Everything else is only tested, against known answers and plain versions, on ten solids, cones and rods:
+- Generators that close are accepted and give all their rotations, such as a cube's 24, and others are refused.
+- Distances, least turns and standards are the smallest, and the same for equivalent poses, even at ties.
+- Groups have the right members, averages have the least spread, and equivalent poses change neither.
+- Bad matrices are refused.
