@@ -2,7 +2,7 @@
 
 ## Open questions about the spec
 - **What is the size limit?** The spec gives no number. It's 1,000 rotations, and a caller can change it. It's never more than 1 / tolerance, since finer steps can't be told from errors.
-- **Do rounded generators close?** A generator read from a file is never exact. Products that are within a tolerance of each other (0.00001 radians, which a caller can change) count as one rotation, and the symmetry is then made exact.
+- **Do rounded generators close?** A generator read from a file is never exact. They close if their products do, to within a tolerance (0.00001 radians, which a caller can change). They also close if each is that near an exact symmetry which has few sides, or which was given by its smallest turn. The symmetry is then made exact. The price is that about 1.5% of arbitrary angles pass for a symmetry, where 0.2% would by their products alone. Accepting every rounded symmetry of up to 1,000 rotations would let in most angles, including 1 radian.
 - **What is a group?** Here, two orientations are in one group when a chain of short steps joins them (single linkage). That doesn't depend on the order of the measurements, but a group can be wider than one step.
 - **What is an average?** Here, it's the orientation with the least sum of squared distances to the measurements.
 
@@ -20,6 +20,8 @@
 - Of least turns or standards that tie, the one whose quaternion has the largest x, then y, then z is chosen. So a cube at -45° about z has the standard +45°.
 - A quaternion is given with the sign that makes w positive, or for a half turn, the first of x, y and z that isn't zero.
 - `rotations()` starts with the identity. A generator that's within the tolerance of the identity adds nothing.
+- "Few sides" is the square root of 0.1 / `tolerance`, and at least 6. That's 100 by default.
+- A generator that's off by up to a fifth of the tolerance is accepted on the README's terms. One that's off by more than the tolerance never is, and in between it depends on the others.
 - An average is given as a standard representative. If several are equally good, one is returned, and it doesn't depend on the order of the poses.
 - The search for an average takes at most 200 steps from a start, so for poses with almost no center it can stop short of the exact one.
 - A group's members are in order, and groups are in the order of their first members.

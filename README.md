@@ -44,7 +44,13 @@ A symmetry is given in the object's own axes, so `pose` and `pose.times(turn)` l
 | Cone, or pin with a head | `Symmetry.round(axis, :different)` | Endless |
 | Plain rod | `Symmetry.round(axis, :alike)` | Endless |
 
-`generated_by` fails with `DoesNotClose` if the generators make more than 1,000 rotations. Products within 0.00001 radians count as one rotation, which suits generators with six decimal places, and the symmetry is then made exact. To change either number, pass `Limits { max_size: 5000, tolerance: 1e-4 }`. A symmetry can't have more than 1 / `tolerance` rotations.
+`generated_by` fails with `DoesNotClose` if the generators make more than 1,000 rotations. Rotations within 0.00001 radians count as one. To change either number, pass `Limits { max_size: 5000, tolerance: 1e-4 }`. A symmetry can't have more than 1 / `tolerance` rotations.
+
+Rounded generators give an exact symmetry, which is within the tolerance of each of them. With the default limits, quaternions or matrices with six decimal places are enough for:
+- a tetrahedron, a cube, an icosahedron, or a pyramid or prism with up to 100 sides, from any generators
+- a pyramid or prism with more sides, if one generator is 1/n of a turn, as in the table, or two of them are that far apart
+
+Several steps of a finer symmetry, such as 113/710 of a turn, need more places: their products have to close to within the tolerance. At six places that turn can't be told from 1 radian, which never closes.
 
 | Call | What it returns |
 |-|-|

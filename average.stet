@@ -28,11 +28,7 @@ pub fn Symmetry.average(self, measurements: [Rotation]) -> Average? {
 // within 3r of each. While 3r is under half of the symmetry's smallest turn and under a right
 // angle, the sum of squares is convex there, so one descent finds the true average.
 fn Symmetry.single_center_reach(self) -> F64 {
-  var smallest_turn = pi
-  if @kind is :finite(turns) {
-    for turn in turns[1..] { smallest_turn = min(smallest_turn, turn.angle()) }
-  }
-
+  smallest_turn = if @kind is :finite(turns) { finite.smallest_turn(turns) } else { pi }
   smallest_turn / 6.0
 }
 

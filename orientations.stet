@@ -29,8 +29,8 @@ pub data Limits {
   // The most rotations that a symmetry may have. The time to complete one, or to refuse it, grows
   // with the square of its size.
   max_size: MaxSize = 1000,
-  // Products of the generators that are within this angle count as the same rotation. The default
-  // suits generators that are good to six decimal places.
+  // Rotations that are within this angle count as the same, so no generator is further than this
+  // from the completed symmetry. The default suits generators that are good to six decimal places.
   tolerance: Tolerance = 1e-5,
 }
 

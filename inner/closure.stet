@@ -1,5 +1,8 @@
 // Completes a symmetry, by finding all the rotations that its generators make.
 
+import math { tau }
+import ./finite
+import ./fit
 import ./ideal
 import ./rotation { Rotation, is_near }
 
@@ -14,14 +17,52 @@ pub fn complete(generators: [Rotation], max_size: Int, tolerance: F64) -> List<R
       and every generator in generators { lists(turns, generator, tolerance) }
   }
 
+  if recognize(generators, max_size, tolerance, slack: tolerance) is some(turns) { return turns }
+
+  // A generator's error adds up over a product, so n steps of a rounded 1/n turn miss the identity
+  // by n times as much. For the finest symmetry that can be recognized, this slack is about midway
+  // between that and one step.
+  slack = tolerance.sqrt()
+  turns = try recognize(generators, max_size, tolerance, slack)
+  if could_be_chance(turns, generators, tolerance) { none } else { turns }
+}
+
+// Counts products that are within `slack` as the same, and returns the exact symmetry that they
+// then look like, if it agrees with the generators to within `tolerance`.
+fn recognize(generators: [Rotation], max_size: Int, tolerance: F64, slack: F64) -> List<Rotation>? {
+  require max_size >= 1
+
+  claim if result is some(turns) {
+    1 <= turns.size <= max_size
+      and has_no_repeats(turns, tolerance)
+      and every generator in generators { lists(turns, generator, tolerance) }
+  }
+
   // The rough products would put the generators' errors into every distance, so they're only used
   // to recognize the symmetry.
-  rough = try close(generators, max_size, tolerance)
-  exact = try close(try ideal.exact_generators(rough), rough.size, tolerance)
-  is_match =
-    exact.size == rough.size and generators.all(generator => has_near(exact, generator, tolerance))
+  rough = try close(generators, max_size, slack)
+  untilted = try close(try ideal.exact_generators(rough), rough.size, tolerance)
+  exact = fit.tilt_to_match(untilted, generators)
+  is_match = exact.size == rough.size
+    and not has_repeats(exact, tolerance)
+    and generators.all(generator => has_near(exact, generator, tolerance))
 
   if is_match { exact } else { none }
+}
+
+// Most angles are within the tolerance of some fraction of a turn, as 1 radian is of 113/710. So
+// being that near only shows what was meant if the symmetry has few sides, or if it was given by
+// its smallest turn. That's a generator, or the turn between two of them.
+fn could_be_chance(turns: [Rotation], generators: [Rotation], tolerance: F64) -> Bool {
+  require turns.size >= 1
+
+  // About one angle in a hundred is near a fraction with this many sides, which is 100 by default.
+  few_sides = max((0.1 / tolerance).sqrt().round(), 6.0)
+  step = finite.smallest_turn(turns)
+  if (tau / step).round() <= few_sides { return false }
+
+  given = [Rotation.identity()] + generators
+  not given.any(a => given.any(b => (a.angle_to(b) / step).round() == 1.0))
 }
 
 // Returns every product of the generators, starting with the identity, or none if there are more
@@ -52,6 +93,16 @@ fn close(generators: [Rotation], max_size: Int, tolerance: F64) -> List<Rotation
 
 fn has_near(rotations: [Rotation], wanted: Rotation, tolerance: F64) -> Bool {
   rotations.any(listed => is_near(listed, wanted, tolerance))
+}
+
+fn has_repeats(turns: [Rotation], tolerance: F64) -> Bool {
+  claim result == not has_no_repeats(turns, tolerance)
+
+  for at, turn in turns {
+    if has_near(turns[..at], turn, tolerance) { return true }
+  }
+
+  false
 }
 
 pub spec fn has_no_repeats(turns: [Rotation], tolerance: F64) -> Bool {

@@ -3,6 +3,7 @@
 // The equivalent `to.times(turn)` is nearest to `from` when `turn` is nearest to the difference
 // between them. So a search costs one dot product for each turn, and only the winner is multiplied.
 
+import math { pi }
 import ./rotation { Rotation, is_before, point, rounding }
 
 pub fn distance(turns: [Rotation], from: Rotation, to: Rotation) -> F64 {
@@ -28,8 +29,15 @@ pub fn least_turn(turns: [Rotation], from: Rotation, to: Rotation) -> Rotation {
   least
 }
 
+// Returns the smallest angle of a turn after the identity, or pi if there's no other.
+pub fn smallest_turn(turns: [Rotation]) -> F64 {
+  require turns.size >= 1
+
+  turns[1..].map(turn => turn.angle()).min() else pi
+}
+
 // Returns the position of the turn that's nearest to `wanted`.
-fn nearest(turns: [Rotation], wanted: Rotation) -> Int {
+pub fn nearest(turns: [Rotation], wanted: Rotation) -> Int {
   require turns.size >= 1
 
   claim 0 <= result < turns.size

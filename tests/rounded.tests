@@ -1,0 +1,141 @@
+// What README.md promises about generators that were rounded to six decimal places.
+
+import math { tau }
+import orientations { DoesNotClose, Limits, Quaternion, Rotation, Symmetry }
+import random
+import vectors { vec3 }
+import ./samples {
+  Solid, any_rotation, any_vector, generators_of, sample_of, tilted, turn, x_axis, z_axis,
+}
+
+// `worst` is as far off as a six-place quaternion can be, when all four parts round by 0.0000005.
+type Rounding = quaternion | matrix | worst
+
+type Picks = List<u8> where it.size <= 8
+
+fn quaternion(w: F64, x: F64, y: F64, z: F64) -> Rotation {
+  Rotation.from_quaternion(Quaternion { w, x, y, z })
+}
+
+fn rounded(exact: Rotation, rounding: Rounding, edit rng: random.Rng) -> Rotation {
+  match rounding {
+    :quaternion => {
+      Quaternion { w, x, y, z } = exact.quaternion()
+      quaternion(w.round_to(6), x.round_to(6), y.round_to(6), z.round_to(6))
+    }
+    :matrix => {
+      var rows = exact.matrix()
+      for edit row in rows {
+        for edit element in row { element = element.round_to(6) }
+      }
+
+      Rotation.from_matrix(rows)
+    }
+    :worst => exact.times(Rotation.from_axis_angle(any_vector(edit rng), 2e-6))
+  }
+}
+
+fn expect_exact_symmetry(generators: [Rotation], size: Int) {
+  symmetry = Symmetry.generated_by(generators)
+  rotations = symmetry.rotations() else panic("generators give a list")
+  expect rotations.size == size
+  expect generators.all(generator => symmetry.distance(Rotation.identity(), generator) <= 1e-5)
+  for a in rotations.last_items(60) {
+    expect symmetry.distance(Rotation.identity(), a.times(rotations[size / 2])) < 1e-13
+  }
+}
+
+fn expect_rounding_is_undone(exact: [Rotation], size: Int, edit rng: random.Rng) {
+  for rounding in Rounding.all {
+    generators = tilted(exact, any_rotation(edit rng))
+    expect_exact_symmetry(generators.map(each_one => rounded(each_one, rounding, edit rng)), size)
+  }
+}
+
+test "six-place quaternions that were once refused" {
+  expect_exact_symmetry([quaternion(0.987688, 0.0, 0.0, 0.156434)], 20)
+
+  spin = quaternion(0.866025, -0.206612, 0.33881, 0.304171)
+  expect_exact_symmetry([spin, quaternion(0.0, 0.588856, -0.310741, 0.746116)], 12)
+}
+
+test "each solid's generators may be rounded" (seed: u32) {
+  var rng = random.new(seed)
+  for solid in Solid.all {
+    expect_rounding_is_undone(generators_of(solid), solid.size, edit rng)
+  }
+}
+
+test "so may any others of its rotations" (solid: Solid, picks: Picks, seed: u32) {
+  var rng = random.new(seed)
+  whole = sample_of(:solid(solid)).turns
+  exact = picks.map(pick => whole[Int(pick) % whole.size])
+  size = Symmetry.generated_by(exact).rotations()?.size else panic("generators give a list")
+  expect_rounding_is_undone(exact, size, edit rng)
+}
+
+test "up to 100 sides, any number of steps may be rounded" (seed: u32) {
+  var rng = random.new(seed)
+  sides = if rng.below(4) == 0 { 100 } else { rng.between(1, 100) }
+  steps = rng.below(sides)
+  (spin, size) = (turn(z_axis, 360.0 * F64(steps) / F64(sides)), sides / sides.gcd(steps))
+  expect_rounding_is_undone([spin], size, edit rng)
+  expect_rounding_is_undone([spin, turn(x_axis, 180.0)], 2 * size, edit rng)
+  expect_rounding_is_undone(
+    [turn(x_axis, 180.0), turn(x_axis, 180.0).times(spin)],
+    2 * size,
+    edit rng,
+  )
+}
+
+test "up to the size limit, one step may be rounded" {
+  var rng = random.new(1)
+  size = each(202, 720, 998, 1000)
+  (spin, flip) = (turn(z_axis, 720.0 / F64(size)), turn(x_axis, 180.0))
+  expect_rounding_is_undone([turn(z_axis, 360.0 / F64(size))], size, edit rng)
+  expect_rounding_is_undone([spin, flip], size, edit rng)
+  expect_rounding_is_undone([flip, flip.times(spin)], size, edit rng)
+}
+
+test "a small turn's axis, which is the least certain, gives way to a half turn's" {
+  // This axis is off by 0.0001 radians, but that only changes so small a turn by about 0.000001.
+  spin = turn(vec3(0.0001, 0.0, 1.0), 360.0 / 500.0)
+  expect_exact_symmetry([spin, turn(x_axis, 180.0)], 1000)
+}
+
+test "a generator is refused once it's off by more than the tolerance" {
+  sides = each(2, 20, 100, 400)
+  step = tau / F64(sides)
+  expect_exact_symmetry([Rotation.from_axis_angle(z_axis, step - 0.7e-5)], sides)
+  expect Symmetry.generated_by([
+    Rotation.from_axis_angle(z_axis, step - 1.01e-5),
+  ]) fails DoesNotClose { .. }
+}
+
+test "rounding doesn't get a symmetry past the size limit" {
+  generators = [quaternion(0.987688, 0.0, 0.0, 0.156434)]
+  expect Symmetry.generated_by(generators, Limits { max_size: 20 }) succeeds
+  expect Symmetry.generated_by(generators, Limits { max_size: 19 }) fails DoesNotClose { .. }
+}
+
+test "several steps of over 100 sides could be chance, so their products have to close" {
+  angle = tau * 2.0 / 101.0
+  expect_exact_symmetry([Rotation.from_axis_angle(z_axis, angle + 0.9e-5 / 101.0)], 101)
+  expect Symmetry.generated_by([
+    Rotation.from_axis_angle(z_axis, angle + 1e-6),
+  ]) fails DoesNotClose { .. }
+}
+
+test "few angles that were picked at random pass for a symmetry" {
+  set_time_limit(120s)
+  var rng = random.new(1), accepted = 0
+  for _ in 0..200 {
+    _ = Symmetry.generated_by([Rotation.from_axis_angle(z_axis, tau * rng.float())]) catch _ {
+      continue
+    }
+
+    accepted += 1
+  }
+
+  expect accepted <= 6
+}
