@@ -13,13 +13,13 @@ import ./rotation { Rotation, Vector, about, point }
 // Tilting a symmetry rotates these parts, and leaves the real ones alone.
 data Pair { given: Vector, exact: Vector }
 
-// Takes and returns a symmetry's rotations, with the identity first. If each generator is within an
+// Takes and returns a symmetry's rotations. If each generator is within an
 // angle of one symmetry, then each is within about four times that of the result.
 pub fn tilt_to_match(exact: [Rotation], generators: [Rotation]) -> List<Rotation> {
   require exact.size >= 1
 
   tilt = best_tilt(generators.map(generator => pair_up(generator, exact)))
-  [Rotation.identity()] + exact[1..].map(turn => tilt.times(turn).times(tilt.inverse()))
+  exact.map(turn => tilt.times(turn).times(tilt.inverse()))
 }
 
 fn pair_up(generator: Rotation, exact: [Rotation]) -> Pair {

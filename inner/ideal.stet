@@ -1,10 +1,11 @@
-// Recognizes a symmetry whose rotations are slightly off, and gives exact generators for it.
+// Recognizes a symmetry whose rotations are slightly off, and lists exact ones for it.
 //
 // Every finite symmetry is a pyramid's, a prism's, a tetrahedron's, a cube's or an icosahedron's.
 // Each of those is generated by a spin about one main axis, and at most one half turn.
 
 import math { pi, tau }
 import extra/space
+import ./closure
 import ./rotation { Rotation, Vector, about }
 
 // A rotation of one of those symmetries either keeps the main axis or moves it by at least 63
@@ -14,16 +15,16 @@ const least_half_turn = F64(160).to_radians()
 
 // Takes all of the rough rotations, with the identity first. Returns none if they aren't like any
 // finite symmetry.
-pub fn exact_generators(rough: [Rotation]) -> List<Rotation>? {
+pub fn exact_rotations(rough: [Rotation]) -> List<Rotation>? {
   require rough.size >= 1
 
   // The turn that's nearest to a right angle is always about a main axis. The smallest turn is too,
   // but an error in a small turn moves its axis much further.
-  main_turn = rough[1..].min_by(turn => (turn.angle() - pi / 2.0).abs()) else return []
+  main_turn = rough[1..].min_by(turn => (turn.angle() - pi / 2.0).abs()) else return rough
   axis = try main_turn.axis()
   order = rough.count(turn => movement(turn, axis) < least_move)
-  spin = about(axis, tau / F64(order))
-  if order == rough.size { return [spin] }
+  spins = List.filled_by(order, steps => about(axis, tau * F64(steps) / F64(order)))
+  if order == rough.size { return spins }
 
   half_turns = rough.filter(turn => {
     turn.angle() > least_half_turn and movement(turn, axis) >= least_move
@@ -31,7 +32,9 @@ pub fn exact_generators(rough: [Rotation]) -> List<Rotation>? {
 
   nearest = try half_turns.min_by(turn => movement(turn, axis))
   height = try half_turn_height(order, rough.size)
-  [spin, about(try at_height(try nearest.axis(), axis, height), pi)]
+  flip = about(try at_height(try nearest.axis(), axis, height), pi)
+  if height == 0.0 { return spins + spins.map(spin => spin.times(flip)) }
+  closure.close([about(axis, tau / F64(order)), flip], rough.size, least_move)
 }
 
 fn movement(turn: Rotation, axis: Vector) -> F64 { space.angle_between(axis, turn.rotate(axis)) }

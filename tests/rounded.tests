@@ -59,6 +59,16 @@ test "six-place quaternions that were once refused" {
   expect_exact_symmetry([spin, quaternion(0.0, 0.588856, -0.310741, 0.746116)], 12)
 }
 
+test "rough products that miss each other aren't taken for more rotations" {
+  // These are 1 and 14 steps of 29, and once gave 145 rotations.
+  step = quaternion(0.994138, -0.036264, -0.099566, 0.021477)
+  expect_exact_symmetry([step, quaternion(0.054139, -0.334912, -0.919544, 0.198347)], 29)
+
+  // These are 69 and 58 steps of 72, and once gave 144.
+  back = quaternion(0.991445, -0.116114, 0.043526, -0.040745)
+  expect_exact_symmetry([back, quaternion(0.819152, -0.510243, 0.191267, -0.17905)], 72)
+}
+
 test "each solid's generators may be rounded" (seed: u32) {
   var rng = random.new(seed)
   for solid in Solid.all {
