@@ -5,6 +5,7 @@ import math { tau }
 import random
 import vectors { vec3, vec4 }
 import extra/space { Mat3, Quat }
+import ./algebra { conjugate, has_length_1, is_alike, is_small, is_within, product }
 
 pub type Vector = vectors.Vec3<F64>
 pub type Point = vectors.Vec4<F64>
@@ -104,9 +105,30 @@ pub fn Rotation.axis(self) -> Vector? {
 }
 
 // Returns the rotation that does `first` and then this one, like the product of their matrices.
-pub fn Rotation.times(self, first: Rotation) -> Rotation { normalized(@unit.times(first.unit)) }
+pub fn Rotation.times(self, first: Rotation) -> Rotation {
+  claim never panics
+  claim terminates
+  claim is_within(point(result), product(point(self), point(first)), 1e-13)
 
-pub fn Rotation.inverse(self) -> Rotation { normalized(@unit.inverse()) }
+  proof algebra.product_is_unit(point(self), point(first))
+  raw = @unit.times(first.unit)
+  prove identical(as_point(raw), product(point(self), point(first)))
+  prove is_small(as_point(raw)) and has_length_1(as_point(raw), 1e-13)
+  prove as_point(raw).length_squared() >= 0.5
+  normalized(raw)
+}
+
+pub fn Rotation.inverse(self) -> Rotation {
+  claim never panics
+  claim terminates
+  claim is_within(point(result), conjugate(point(self)), 1e-13)
+
+  proof algebra.unit_is_small(point(self))
+  raw = @unit.inverse()
+  prove identical(as_point(raw), conjugate(point(self)))
+  prove is_small(as_point(raw)) and has_length_1(as_point(raw), 1e-13)
+  normalized(raw)
+}
 
 pub fn Rotation.rotate(self, vector: Vector) -> Vector { @unit.rotate(vector) }
 
@@ -119,12 +141,27 @@ pub fn is_near(a: Rotation, b: Rotation, tolerance: F64) -> Bool {
   // Neither a copy of a rotation nor its quaternion's negative can pass for another rotation.
   claim if tolerance >= 1e-12 and is_same_turn(a.unit.parts, b.unit.parts) { result }
 
+  // Nor can rotations pass for each other if they're further apart, whichever signs they have.
+  claim if result and 1e-12 <= tolerance <= 1.0 {
+    is_alike(point(a), point(b), 0.51 * tolerance)
+  } by {
+    (p, q) = (point(a), point(b))
+    if (p - q).length_squared() <= tolerance * tolerance / 4.0 {
+      algebra.short_is_within(p, q, tolerance)
+    } else {
+      prove identical((p - -q).length_squared(), (p + q).length_squared())
+      algebra.short_is_within(p, -q, tolerance)
+    }
+  }
+
   limit = tolerance * tolerance / 4.0
   (point(a) - point(b)).length_squared() <= limit or (point(a) + point(b)).length_squared() <= limit
 }
 
 // Returns the unit quaternion as a point in four dimensions, with either sign.
 pub fn point(rotation: Rotation) -> Point {
+  claim has_length_1(result, 1e-14) and is_small(result)
+
   [x, y, z, w] = rotation.unit.parts
   vec4(x, y, z, w)
 }
@@ -172,6 +209,10 @@ pub fn uniform(edit rng: random.Rng) -> Rotation {
 
 // Products are normalized too, so that a long chain of them doesn't drift.
 fn normalized(q: Quat<F64>) -> Rotation {
+  claim if is_small(as_point(q)) and has_length_1(as_point(q), 1e-13) {
+    is_within(point(result), as_point(q), 8e-14)
+  }
+
   [x, y, z, w] = q.parts
   squared = x * x + y * y + z * z + w * w
   is_in_range = x.abs() <= 2.0 and y.abs() <= 2.0 and z.abs() <= 2.0 and w.abs() <= 2.0
@@ -187,6 +228,8 @@ pub spec fn is_direction(v: Vector) -> Bool {
     and v.z.is_finite()
     and (v.x != 0.0 or v.y != 0.0 or v.z != 0.0)
 }
+
+spec fn as_point(q: Quat<F64>) -> Point { vec4(q.parts[0], q.parts[1], q.parts[2], q.parts[3]) }
 
 spec fn is_unit(parts: [F64; 4]) -> Bool {
   [x, y, z, w] = parts
