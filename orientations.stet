@@ -37,6 +37,9 @@ pub data Limits {
 // Returns `max_size`, or 1 / `tolerance` if that's less. The steps of a finer symmetry couldn't be
 // told from errors, so any generator at all would seem to close once its powers filled the circle.
 pub fn Limits.size_limit(self) -> MaxSize {
+  claim result <= @max_size
+  claim result == @max_size or (F64(result) * @tolerance - 1.0).abs() <= @tolerance
+
   finest = (1.0 / @tolerance).round().to_int(1) else panic("the tolerance is in its range")
   min(@max_size, finest)
 }
@@ -64,10 +67,16 @@ pub fn Symmetry.generated_by(generators: [Rotation], limits: Limits = Limits {})
   claim if succeeds {
     result.rotations() is some(listed)
       and 1 <= listed.size <= limits.max_size
-      and closure.has_no_repeats(listed, limits.tolerance)
-      and every generator in generators { closure.lists(listed, generator, limits.tolerance) }
+      and closure.is_complete(listed, generators, limits.tolerance)
   }
 
+  claim if fails {
+    any products: List<Rotation> {
+      closure.do_not_close(products, generators, limits.size_limit(), limits.tolerance)
+    }
+  }
+
+  proof rotation.products_return()
   turns = closure.complete(generators, limits.size_limit(), limits.tolerance)
     else fail DoesNotClose { limits }
 

@@ -53,6 +53,24 @@ pub proof fn product_is_unit(a: Point, b: Point) {
   unit_is_small(product(a, b))
 }
 
+pub proof fn within_is_short(a: Point, b: Point, tolerance: F64) {
+  require is_small(a), is_small(b), 1e-13 <= tolerance <= 1.0, is_within(a, b, 0.2 * tolerance)
+
+  claim (a - b).length_squared() <= tolerance * tolerance / 4.0
+
+  gap = a - b
+  square_is_smaller(gap.x, tolerance)
+  square_is_smaller(gap.y, tolerance)
+  square_is_smaller(gap.z, tolerance)
+  square_is_smaller(gap.w, tolerance)
+}
+
+proof fn square_is_smaller(side: F64, tolerance: F64) {
+  require 1e-13 <= tolerance <= 1.0, side.abs() <= 0.2 * tolerance
+
+  claim side * side <= 0.05 * tolerance * tolerance
+}
+
 pub proof fn short_is_within(a: Point, b: Point, tolerance: F64) {
   require is_small(a), is_small(b), 1e-12 <= tolerance <= 1.0
   require (a - b).length_squared() <= tolerance * tolerance / 4.0

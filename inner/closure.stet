@@ -5,50 +5,84 @@ import vectors { vec4 }
 import ./finite
 import ./fit
 import ./ideal
-import ./rotation { Rotation, is_near, point }
+import ./rotation { Rotation, is_near, point, rounding }
+
+// Products that are this near are exactly the same. It's well under the narrowest tolerance, or two
+// rough copies of a rotation could count as different while their products counted as the same.
+const exact_error = 1e-13
 
 // Returns the exact symmetry that the generators make to within `tolerance`, starting with the
 // identity, or none if it has more than `max_size` rotations or there isn't one.
-pub fn complete(generators: [Rotation], max_size: Int, tolerance: F64) -> List<Rotation>? {
-  require max_size >= 1
+pub fn complete(generators: [Rotation], max_size: Size, tolerance: F64) -> List<Rotation>? {
+  require max_size >= 1, tolerance >= rounding
 
   claim if result is some(turns) {
-    1 <= turns.size <= max_size
-      and has_no_repeats(turns, tolerance)
-      and every generator in generators { lists(turns, generator, tolerance) }
+    turns.size <= max_size and is_complete(turns, generators, tolerance)
   }
 
-  if close(generators, max_size, tolerance) is some(rough) {
-    if made_exact(rough, generators, tolerance) is some(turns) { return turns }
+  claim if result is none {
+    any products: List<Rotation> { do_not_close(products, generators, max_size, tolerance) }
   }
+
+  rough = products_of(generators, max_size, tolerance)
+  if rough.size <= max_size {
+    if made_exact(rough, generators, tolerance) is some(turns) { return turns }
+
+    // Products that close exactly are a symmetry as they are. No such case is known to get here,
+    // but this keeps a slip in the geometry, which isn't proved, from refusing exact generators.
+    if closes_exactly(rough, generators, tolerance) { return rough }
+  }
+
+  prove do_not_close(rough, generators, max_size, tolerance)
 
   // A generator's error adds up over a product, so n steps of a rounded 1/n turn miss the identity
   // by n times as much. For the finest symmetry that can be recognized, this slack is about midway
   // between that and one step.
   slack = tolerance.sqrt()
   finest = (tau / slack).to_int_clamped(1, max_size)
-  turns = try made_exact(try close(generators, finest, slack), generators, tolerance)
+  rougher = products_of(generators, finest, slack)
+  if rougher.size > finest { return none }
+
+  turns = try made_exact(rougher, generators, tolerance)
   if could_be_chance(turns, generators, tolerance) { none } else { turns }
 }
 
-// Returns every product of the generators, starting with the identity, or none if there are more
-// than `max_size`. Inverses need no step of their own, since in a finite set each is a power.
-pub fn close(generators: [Rotation], max_size: Int, tolerance: F64) -> List<Rotation>? {
+// Returns every product of the generators, starting with the identity, but stops as soon as it has
+// more than `max_size`. Inverses need no step of their own, since in a finite set each is a power.
+pub fn products_of(generators: [Rotation], max_size: Size, tolerance: F64) -> List<Rotation> {
   require max_size >= 1
 
-  claim if result is some(turns) {
-    1 <= turns.size <= max_size and has_no_repeats(turns, tolerance)
+  claim are_products(result, generators) and has_no_repeats(result, tolerance)
+  claim if tolerance >= rounding and result.size <= max_size {
+    is_closed(result, generators, tolerance)
   }
 
-  var found: List<Rotation> = [Rotation.identity()], done = 0
+  proof rotation.products_return()
+  var found: List<Rotation> = [Rotation.identity()], done: Size = 0
   while done < found.size {
-    invariant 1 <= found.size <= max_size and has_no_repeats(found, tolerance)
+    invariant done <= found.size <= max_size
+    invariant are_products(found, generators) and has_no_repeats(found, tolerance)
+    invariant if tolerance >= rounding {
+      every at in 0..done { lists_products(found, found[at], generators, tolerance) }
+    }
 
-    for generator in generators {
+    decreases max_size - done
+
+    for tried, generator in generators {
+      invariant done < found.size <= max_size
+      invariant are_products(found, generators) and has_no_repeats(found, tolerance)
+      invariant if tolerance >= rounding {
+        every at in 0..done { lists_products(found, found[at], generators, tolerance) }
+      }
+
+      invariant if tolerance >= rounding {
+        lists_products(found, found[done], generators[..tried], tolerance)
+      }
+
       product = found[done].times(generator)
       if has_near(found, product, tolerance) { continue }
-      if found.size == max_size { return none }
       found.push(product)
+      if found.size > max_size { return found }
     }
 
     done += 1
@@ -64,20 +98,29 @@ fn made_exact(rough: [Rotation], generators: [Rotation], tolerance: F64) -> List
   require rough.size >= 1
 
   claim if result is some(turns) {
-    1 <= turns.size <= rough.size
-      and has_no_repeats(turns, tolerance)
-      and every generator in generators { lists(turns, generator, tolerance) }
+    turns.size <= rough.size and is_complete(turns, generators, tolerance)
   }
 
+  proof rotation.products_return()
   exact = fit.tilt_to_match(try ideal.exact_rotations(rough), generators).sorted_by(sort_key)
-  var found: List<Rotation> = [Rotation.identity()], done = 0
+  var found: List<Rotation> = [Rotation.identity()], done: Size = 0
   while done < found.size {
-    invariant 1 <= found.size <= rough.size and has_no_repeats(found, tolerance)
+    invariant done <= found.size <= rough.size
+    invariant are_near_products(found, generators, tolerance) and has_no_repeats(found, tolerance)
+    invariant every at in 0..done { lists_products(found, found[at], generators, tolerance) }
+    decreases rough.size - done
 
-    for generator in generators {
+    for tried, generator in generators {
+      invariant done < found.size <= rough.size
+      invariant are_near_products(found, generators, tolerance) and has_no_repeats(found, tolerance)
+      invariant every at in 0..done { lists_products(found, found[at], generators, tolerance) }
+      invariant lists_products(found, found[done], generators[..tried], tolerance)
+
       product = found[done].times(generator)
       turn = try find_near(exact, product, tolerance)
-      if not has_near(found, turn, tolerance) {
+      if found.first_where(listed => is_near(listed, turn, tolerance)) is some(listed) {
+        if not is_near(listed, product, tolerance) { return none }
+      } else {
         if found.size == rough.size { return none }
         found.push(turn)
       }
@@ -87,6 +130,16 @@ fn made_exact(rough: [Rotation], generators: [Rotation], tolerance: F64) -> List
   }
 
   if generators.all(generator => has_near(found, generator, tolerance)) { found } else { none }
+}
+
+fn closes_exactly(turns: [Rotation], generators: [Rotation], tolerance: F64) -> Bool {
+  claim result
+    == (lists_all(turns, generators, tolerance) and is_closed(turns, generators, exact_error))
+
+  generators.all(generator => has_near(turns, generator, tolerance))
+    and turns.all(
+      turn => generators.all(generator => has_near(turns, turn.times(generator), exact_error))
+    )
 }
 
 // Most angles are within the tolerance of some fraction of a turn, as 1 radian is of 113/710. So
@@ -110,6 +163,8 @@ fn sort_key(turn: Rotation) -> F64 { point(turn).dot(vec4(0.3142, 0.4343, 0.5772
 
 // Searches rotations that are sorted by `sort_key`.
 fn find_near(sorted: [Rotation], wanted: Rotation, tolerance: F64) -> Rotation? {
+  claim if result is some(turn) { is_near(turn, wanted, tolerance) }
+
   lowest = sort_key(wanted) - tolerance
   start = sorted.partition_point(turn => sort_key(turn) < lowest)
   try sorted[start..].first_where(turn => is_near(turn, wanted, tolerance))
@@ -119,12 +174,74 @@ fn has_near(rotations: [Rotation], wanted: Rotation, tolerance: F64) -> Bool {
   rotations.any(listed => is_near(listed, wanted, tolerance))
 }
 
-pub spec fn has_no_repeats(turns: [Rotation], tolerance: F64) -> Bool {
+// The list has all that the generators make, and only that, and has each rotation once.
+pub spec fn is_complete(turns: [Rotation], generators: [Rotation], tolerance: F64) -> Bool {
+  lists_all(turns, generators, tolerance)
+    and is_closed(turns, generators, tolerance)
+    and are_near_products(turns, generators, tolerance)
+    and has_no_repeats(turns, tolerance)
+}
+
+// These are different products of the generators, and either there are too many of them, or they
+// only come near to closing. Exact generators of a symmetry within the limit have no such list.
+pub spec fn do_not_close(
+  products: [Rotation],
+  generators: [Rotation],
+  max_size: Int,
+  tolerance: F64,
+) -> Bool {
+  are_products(products, generators)
+    and has_no_repeats(products, tolerance)
+    and (products.size > max_size
+      or (is_closed(products, generators, tolerance)
+        and not (lists_all(products, generators, tolerance)
+          and is_closed(products, generators, exact_error))))
+}
+
+// The first is the identity, and each of the others is an earlier one times a generator.
+spec fn are_products(turns: [Rotation], generators: [Rotation]) -> Bool {
+  turns.size >= 1 and identical(turns[0], Rotation.identity()) and every later in 1..turns.size {
+    any earlier in 0..later {
+      any generator in generators { identical(turns[later], turns[earlier].times(generator)) }
+    }
+  }
+}
+
+// The same, to within the tolerance.
+spec fn are_near_products(turns: [Rotation], generators: [Rotation], tolerance: F64) -> Bool {
+  turns.size >= 1 and identical(turns[0], Rotation.identity()) and every later in 1..turns.size {
+    any earlier in 0..later {
+      any generator in generators {
+        is_near(turns[later], turns[earlier].times(generator), tolerance)
+      }
+    }
+  }
+}
+
+// No generator leads out of the list.
+spec fn is_closed(turns: [Rotation], generators: [Rotation], tolerance: F64) -> Bool {
+  every turn in turns { lists_products(turns, turn, generators, tolerance) }
+}
+
+spec fn lists_products(
+  turns: [Rotation],
+  turn: Rotation,
+  generators: [Rotation],
+  tolerance: F64,
+) -> Bool {
+  every generator in generators { lists(turns, turn.times(generator), tolerance) }
+}
+
+spec fn lists_all(turns: [Rotation], wanted: [Rotation], tolerance: F64) -> Bool {
+  every each_one in wanted { lists(turns, each_one, tolerance) }
+}
+
+spec fn has_no_repeats(turns: [Rotation], tolerance: F64) -> Bool {
   every later in 0..turns.size {
     every earlier in 0..later { not is_near(turns[earlier], turns[later], tolerance) }
   }
 }
 
-pub spec fn lists(turns: [Rotation], wanted: Rotation, tolerance: F64) -> Bool {
+spec fn lists(turns: [Rotation], wanted: Rotation, tolerance: F64) -> Bool {
   any turn in turns { is_near(turn, wanted, tolerance) }
 }

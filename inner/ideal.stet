@@ -18,6 +18,8 @@ const least_half_turn = F64(160).to_radians()
 pub fn exact_rotations(rough: [Rotation]) -> List<Rotation>? {
   require rough.size >= 1
 
+  claim if result is some(turns) { turns.size == rough.size }
+
   // The turn that's nearest to a right angle is always about a main axis. The smallest turn is too,
   // but an error in a small turn moves its axis much further.
   main_turn = rough[1..].min_by(turn => (turn.angle() - pi / 2.0).abs()) else return rough
@@ -33,8 +35,9 @@ pub fn exact_rotations(rough: [Rotation]) -> List<Rotation>? {
   nearest = try half_turns.min_by(turn => movement(turn, axis))
   height = try half_turn_height(order, rough.size)
   flip = about(try at_height(try nearest.axis(), axis, height), pi)
-  if height == 0.0 { return spins + spins.map(spin => spin.times(flip)) }
-  closure.close([about(axis, tau / F64(order)), flip], rough.size, least_move)
+  if rough.size == 2 * order { return spins + spins.map(spin => spin.times(flip)) }
+  turns = closure.products_of([about(axis, tau / F64(order)), flip], rough.size, least_move)
+  if turns.size == rough.size { turns } else { none }
 }
 
 fn movement(turn: Rotation, axis: Vector) -> F64 { space.angle_between(axis, turn.rotate(axis)) }

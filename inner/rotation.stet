@@ -107,7 +107,6 @@ pub fn Rotation.axis(self) -> Vector? {
 // Returns the rotation that does `first` and then this one, like the product of their matrices.
 pub fn Rotation.times(self, first: Rotation) -> Rotation {
   claim never panics
-  claim terminates
   claim is_within(point(result), product(point(self), point(first)), 1e-13)
 
   proof algebra.product_is_unit(point(self), point(first))
@@ -120,7 +119,6 @@ pub fn Rotation.times(self, first: Rotation) -> Rotation {
 
 pub fn Rotation.inverse(self) -> Rotation {
   claim never panics
-  claim terminates
   claim is_within(point(result), conjugate(point(self)), 1e-13)
 
   proof algebra.unit_is_small(point(self))
@@ -140,6 +138,14 @@ pub fn Rotation.angle_to(self, other: Rotation) -> F64 { @inverse().times(other)
 pub fn is_near(a: Rotation, b: Rotation, tolerance: F64) -> Bool {
   // Neither a copy of a rotation nor its quaternion's negative can pass for another rotation.
   claim if tolerance >= 1e-12 and is_same_turn(a.unit.parts, b.unit.parts) { result }
+
+  claim if 1e-13 <= tolerance <= 1.0 and is_alike(point(a), point(b), 0.2 * tolerance) {
+    result
+  } by {
+    (p, q) = (point(a), point(b))
+    prove identical((p - -q).length_squared(), (p + q).length_squared())
+    algebra.within_is_short(p, if is_within(p, q, 0.2 * tolerance) { q } else { -q }, tolerance)
+  }
 
   // Nor can rotations pass for each other if they're further apart, whichever signs they have.
   claim if result and 1e-12 <= tolerance <= 1.0 {
@@ -238,4 +244,29 @@ spec fn is_unit(parts: [F64; 4]) -> Bool {
 
 spec fn is_same_turn(a: [F64; 4], b: [F64; 4]) -> Bool {
   (every at in 0..4 { a[at] == b[at] }) or every at in 0..4 { a[at] == -b[at] }
+}
+
+// A claim about every product of some rotations needs to know that each of those calls returns.
+pub proof fn products_return() {
+  claim every a: Rotation {
+    every b: Rotation { a.times(b) returns _ }
+  } by {
+    prove is_small(as_point(a.unit)) and is_small(as_point(b.unit))
+    raw_product_is_unit(a.unit, b.unit)
+    normalized_returns(a.unit.times(b.unit))
+  }
+}
+
+proof fn raw_product_is_unit(a: Quat<F64>, b: Quat<F64>) {
+  require is_small(as_point(a)), is_small(as_point(b)), is_unit(a.parts), is_unit(b.parts)
+
+  claim has_length_1(as_point(a.times(b)), 1e-13)
+}
+
+proof fn normalized_returns(q: Quat<F64>) {
+  require has_length_1(as_point(q), 1e-13)
+
+  claim normalized(q) returns _
+
+  algebra.unit_is_small(as_point(q))
 }

@@ -5,7 +5,7 @@ import orientations { DoesNotClose, Limits, Quaternion, Rotation, Symmetry }
 import random
 import vectors { vec3 }
 import ./samples {
-  Solid, any_rotation, any_vector, generators_of, sample_of, tilted, turn, x_axis, z_axis,
+  Solid, any_rotation, any_vector, generators_of, sample_of, tilted, turn, x_axis, y_axis, z_axis,
 }
 
 // `worst` is as far off as a six-place quaternion can be, when all four parts round by 0.0000005.
@@ -120,6 +120,14 @@ test "a generator is refused once it's off by more than the tolerance" {
   expect Symmetry.generated_by([
     Rotation.from_axis_angle(z_axis, step - 1.01e-5),
   ]) fails DoesNotClose { .. }
+}
+
+test "two rough copies of a half turn never count as two rotations" {
+  halves = [vec3(6e-13, -4e-13, 0.0), vec3(2e-13, 5e-13, 2e-13)].map(error => {
+    turn(y_axis, 180.0).times(Rotation.from_axis_angle(error, error.length()))
+  })
+
+  expect Symmetry.generated_by(halves, Limits { tolerance: 1e-12 }).rotations()?.size == 2
 }
 
 test "rounding doesn't get a symmetry past the size limit" {
