@@ -22,13 +22,15 @@ fn Symmetry.first_members(self, measurements: [Rotation], max_gap: Gap) -> List<
 
   points = measurements.map(measured => @point(measured))
   radius = @gap_between_points(min(max_gap, pi)) + rounding
-  var pool = Pool.new(points), firsts = List.filled<Int?>(points.size, none), reached = List<Int>()
+  var unreached = Pool.new(points)
+  var firsts = List.filled<Int?>(points.size, none)
+  var reached = List<Int>()
   for first in 0..points.size {
     reached.push(first)
     while reached.pop() is some(member) {
       if firsts[member] is not none { continue }
       firsts[member] = first
-      @each_point(measurements[member], point => pool.take_near(point, radius, edit reached))
+      @each_point(measurements[member], point => unreached.take_near(point, radius, edit reached))
     }
   }
 
@@ -59,12 +61,14 @@ spec fn is_partition(groups: [List<Int>], count: Int) -> Bool {
 // Any of an orientation's points would do. Keeping the standard ones puts them all in one small
 // region, so that a search from most of the others ends at once.
 fn Symmetry.point(self, orientation: Rotation) -> Point {
+  claim reach.is_in_range(result)
+
   match @kind {
     :finite(_) => {
       q = @standard(orientation).quaternion()
       vec4(q.x, q.y, q.z, q.w)
     }
-    :round(axis) => Vec4.of(orientation.rotate(axis.direction), 0.0)
+    :round(axis) => Vec4.of(axis.in_pose(orientation), 0.0)
   }
 }
 

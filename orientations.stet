@@ -11,6 +11,7 @@ import vectors { Vec4, vec3, vec4 }
 import ./inner/closure
 import ./inner/finite
 import ./inner/pool { Pool }
+import ./inner/reach
 import ./inner/rotation { Point, rounding }
 import ./inner/round
 
@@ -58,7 +59,8 @@ DoesNotClose is Shown {
 // the orientations `pose` and `pose.times(turn)` are equivalent.
 pub type Symmetry { kind: Kind }
 
-type Kind = finite(List<Rotation>) | round(round.Axis)
+type Kind = finite(Turns) | round(round.Axis)
+type Turns = List<Rotation> where it.size >= 1
 
 // Completes the symmetry that the generators make. With none, the object has no symmetry.
 // Generators that are slightly off still give a symmetry that's exact, apart from rounding.

@@ -3,63 +3,102 @@
 // It's a k-d tree that skips branches once they're empty. So a dense cluster is read about once,
 // where listing each point's neighbors would read it once for every point in it.
 
+import ./reach { Bounds, is_beyond, is_close, is_in_range, is_inside }
 import ./rotation { Point, rounding }
 
 const leaf_size = 16
 
-pub type Pool { entries: List<Entry>, nodes: List<Node> }
+// An id is a position in `points`, which is the list that the pool was made from.
+pub type Pool { root: Node, pub readonly points: ProofOnly<List<Point>> }
+  claim is_valid(@root, @points)
 
-// An id is a position in the list that the pool was made from.
+// A node's bounds hold all the points that it began with.
+type Node = empty | leaf(Bounds, List<Entry>) | fork(Bounds, Node, Node)
 type Entry { point: Point, id: Int }
 
-// The box from `low` to `high` holds all the points that the node began with.
-type Node { low: Point, high: Point, content: Content }
-
-// A leaf has the entries from `start` up to `end`, and a fork has the positions of two nodes.
-type Content = empty | leaf(Span) | fork(Int, Int)
-type Span { start: Int, end: Int }
-
 pub fn Pool.new(points: [Point]) -> Pool {
-  entries = List.filled_by(points.size, id => Entry { point: points[id], id })
-  var pool = Pool { entries, nodes: [] }
-  if not points.is_empty() { _ = pool.add_node(Span { start: 0, end: points.size }) }
-  pool
+  proved require every point in points { is_in_range(point) }
+
+  claim identical(result.points, points)
+  claim every id: Int { result.has(id) == (0 <= id < points.size) }
+
+  var entries = List.filled_by(points.size, id => Entry { point: points[id], id })
+  prove every id in 0..points.size { entries[id].id == id }
+  Pool { root: build(edit entries, proof_only(points)), points: proof_only(points) }
 }
 
 // Removes the points that are within `radius` of `center`, and adds their ids to `taken`.
 pub fn Pool.take_near(edit self, center: Point, radius: F64, edit taken: List<Int>) {
-  if not @nodes.is_empty() {
-    @take_from(@nodes.size - 1, center, radius * radius, edit taken)
+  proved require is_in_range(center)
+
+  claim identical(@points, old @points)
+  claim every id: Int {
+    @has(id) == ((old self).has(id) and not is_close(@points[id], center, radius))
   }
+
+  claim every id: Int {
+    taken.has(id) == ((old taken).has(id) or ((old self).has(id) and not @has(id)))
+  }
+
+  take_from(edit @root, center, radius, edit taken, @points)
 }
 
-// Adds a node after its children, and returns its position.
-fn Pool.add_node(edit self, span: Span) -> Int {
-  var low = @entries[span.start].point, high = low
-  for entry in @entries[span.start..span.end] {
+// Whether a point is still in the pool.
+pub spec fn Pool.has(self, id: Int) -> Bool { 0 <= id < @points.size and holds(@root, id) }
+
+// Reorders the entries as it goes.
+fn build(edit entries: [Entry], points: ProofOnly<List<Point>>) -> Node {
+  proved require are_from(entries, points)
+
+  claim is_valid(result, points)
+  claim every id: Int { holds(result, id) == has_id(old entries, id) }
+  decreases entries.size
+
+  if entries.is_empty() { return :empty }
+  bounds = bounds_of(entries)
+  Bounds { low, high } = bounds
+  if entries.size <= leaf_size or (high - low).max_abs_component() <= rounding {
+    return :leaf(bounds, copy entries)
+  }
+
+  axis = (high - low).dominant_axis()
+  split = partition(edit entries, axis, (low + high).component(axis) / 2.0)
+  if split == 0 or split == entries.size { panic("the middle of a side has a point at each end") }
+
+  // allow(deep-input): each fork halves the longest side of its box, and no side is cut below
+  // `rounding`. So for points of length 1, the depth is under 170.
+  left = build(edit entries[..split], points)
+  :fork(bounds, left, build(edit entries[split..], points))
+}
+
+fn bounds_of(entries: [Entry]) -> Bounds {
+  require entries.size >= 1
+  proved require every entry in entries { is_in_range(entry.point) }
+
+  claim is_in_range(result.low) and is_in_range(result.high)
+  claim every entry in entries { is_inside(entry.point, result) }
+
+  var low = entries[0].point, high = low
+  for at, entry in entries {
+    invariant is_in_range(low) and is_in_range(high)
+    invariant every earlier in entries[..at] { is_inside(earlier.point, Bounds { low, high }) }
+
     (low, high) = (low.min(entry.point), high.max(entry.point))
   }
 
-  var content = Content.leaf(span)
-  if span.end - span.start > leaf_size and (high - low).max_abs_component() > rounding {
-    axis = (high - low).dominant_axis()
-    middle = (low + high).component(axis) / 2.0
-    split = span.start + partition(edit @entries[span.start..span.end], axis, middle)
-
-    // allow(may-not-terminate): each fork halves the longest side of its box, and no side is cut
-    // below `rounding`. So for points of length 1, the depth is under 170.
-    left = @add_node(Span { start: span.start, end: split })
-    content = :fork(left, @add_node(Span { start: split, end: span.end }))
-  }
-
-  @nodes.push(Node { low, high, content })
-  @nodes.size - 1
+  Bounds { low, high }
 }
 
 // Moves the entries that are below `middle` to the front, and returns how many there are.
 fn partition(edit entries: [Entry], axis: Int, middle: F64) -> Int {
+  require 0 <= axis < 4
+
+  claim 0 <= result <= entries.size and is_permutation(entries, old entries)
+
   var count = 0
   for at in 0..entries.size {
+    invariant 0 <= count <= at and is_permutation(entries, old entries)
+
     if entries[at].point.component(axis) < middle {
       entries.swap(at, count)
       count += 1
@@ -69,38 +108,84 @@ fn partition(edit entries: [Entry], axis: Int, middle: F64) -> Int {
   count
 }
 
-fn Pool.take_from(edit self, at: Int, center: Point, radius_squared: F64, edit taken: List<Int>) {
-  node = @nodes[at]
-  nearest = center.max(node.low).min(node.high)
-  if (nearest - center).length_squared() > radius_squared { return }
+fn take_from(
+  edit node: Node,
+  center: Point,
+  radius: F64,
+  edit taken: List<Int>,
+  points: ProofOnly<List<Point>>,
+) {
+  proved require is_valid(node, points) and is_in_range(center)
 
-  match node.content {
+  claim is_valid(node, points)
+  claim every id: Int {
+    holds(node, id) == (holds(old node, id) and not is_close(points[id], center, radius))
+  }
+
+  claim every id: Int {
+    taken.has(id) == ((old taken).has(id) or (holds(old node, id) and not holds(node, id)))
+  }
+
+  match edit node {
     :empty => {}
-    :fork(left, right) => {
-      // allow(may-not-terminate): this goes no deeper than `add_node` did.
-      @take_from(left, center, radius_squared, edit taken)
-      @take_from(right, center, radius_squared, edit taken)
-      if @nodes[left].content is :empty and @nodes[right].content is :empty {
-        @nodes[at].content = :empty
-      }
+    :fork(bounds, left, right) => {
+      if is_beyond(bounds, center, radius) { return }
+
+      // allow(deep-input): this goes no deeper than `build` did.
+      take_from(edit left, center, radius, edit taken, points)
+      take_from(edit right, center, radius, edit taken, points)
+      if left is :empty and right is :empty { node = :empty }
     }
-    :leaf(Span { start, end }) => {
-      var kept_end = start
-      for position in start..end {
-        entry = @entries[position]
-        if (entry.point - center).length_squared() <= radius_squared {
-          taken.push(entry.id)
-        } else {
-          @entries[kept_end] = entry
-          kept_end += 1
+    :leaf(bounds, entries) => {
+      if is_beyond(bounds, center, radius) { return }
+
+      for at, entry in entries {
+        invariant every id: Int {
+          taken.has(id)
+            == ((old taken).has(id)
+              or (has_id(entries[..at], id) and is_close(points[id], center, radius)))
         }
+
+        if is_close(entry.point, center, radius) { taken.push(entry.id) }
       }
 
-      @nodes[at].content = if kept_end == start {
-        :empty
-      } else {
-        :leaf(Span { start, end: kept_end })
-      }
+      entries.retain(entry => not is_close(entry.point, center, radius))
+      if entries.is_empty() { node = :empty }
     }
+  }
+}
+
+spec fn holds(node: Node, id: Int) -> Bool {
+  match node {
+    :empty => false
+    :leaf(_, entries) => has_id(entries, id)
+    :fork(_, left, right) => holds(left, id) or holds(right, id)
+  }
+}
+
+spec fn is_valid(node: Node, points: [Point]) -> Bool {
+  match node {
+    :empty => true
+    :leaf(bounds, entries) => are_from(entries, points) and encloses(bounds, node, points)
+    :fork(bounds, left, right) =>
+      is_valid(left, points) and is_valid(right, points) and encloses(bounds, node, points)
+  }
+}
+
+spec fn encloses(bounds: Bounds, node: Node, points: [Point]) -> Bool {
+  is_in_range(bounds.low) and is_in_range(bounds.high) and every id: Int {
+    if holds(node, id) { 0 <= id < points.size and is_inside(points[id], bounds) }
+  }
+}
+
+spec fn has_id(entries: [Entry], id: Int) -> Bool {
+  any entry in entries { entry.id == id }
+}
+
+spec fn are_from(entries: [Entry], points: [Point]) -> Bool {
+  every entry in entries {
+    0 <= entry.id < points.size
+      and identical(entry.point, points[entry.id])
+      and is_in_range(entry.point)
   }
 }

@@ -69,6 +69,8 @@ pub fn Rotation.from_matrix(rows: [[F64; 3]; 3]) -> Rotation fails InvalidInput 
 // Returns the unit quaternion. Of its two signs, this is the one whose first part that isn't just
 // rounding error is positive.
 pub fn Rotation.quaternion(self) -> Quaternion {
+  claim is_alike(vec4(result.x, result.y, result.z, result.w), point(self), 0.0)
+
   [x, y, z, w] = @unit.parts
   leading = if w.abs() > rounding {
     w

@@ -3,16 +3,27 @@
 
 import math { pi }
 import vectors { vec3 }
+import ./algebra
 import ./rotation { Rotation, Vector, about, is_before, rounding }
 
 // A cone's ends differ. A plain rod's are alike, so it also looks the same end over end.
 pub type Ends = different | alike
 
-// The direction is in the object's own axes, and has a length of 1.
+// The direction is in the object's own axes.
 pub data Axis { direction: Vector, ends: Ends }
+  where (direction.length_squared() - 1.0).abs() <= 1e-14
+
+// Returns the direction that the axis points in, in the world's axes.
+pub fn Axis.in_pose(self, pose: Rotation) -> Vector {
+  claim result.x.abs() <= 100.0 and result.y.abs() <= 100.0 and result.z.abs() <= 100.0
+
+  prove @direction.x.abs() <= 1.01 and @direction.y.abs() <= 1.01 and @direction.z.abs() <= 1.01
+  prove algebra.is_small(rotation.point(pose))
+  pose.rotate(@direction)
+}
 
 pub fn distance(axis: Axis, from: Rotation, to: Rotation) -> F64 {
-  (start, goal) = (from.rotate(axis.direction), to.rotate(axis.direction))
+  (start, goal) = (axis.in_pose(from), axis.in_pose(to))
   along = match axis.ends {
     :different => start.dot(goal)
     :alike => start.dot(goal).abs()
@@ -22,7 +33,7 @@ pub fn distance(axis: Axis, from: Rotation, to: Rotation) -> F64 {
 }
 
 pub fn least_turn(axis: Axis, from: Rotation, to: Rotation) -> Rotation {
-  (start, goal) = (from.rotate(axis.direction), to.rotate(axis.direction))
+  (start, goal) = (axis.in_pose(from), axis.in_pose(to))
   along = start.dot(goal)
   if axis.ends is :different or along > rounding { return swing(start, goal) }
   if along < -rounding { return swing(start, -goal) }
