@@ -3,7 +3,7 @@
 
 pub module
 
-part average, groups
+part average, group_rules, groups
 
 import math { pi }
 import random

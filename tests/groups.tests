@@ -41,6 +41,27 @@ test "steps of exactly the gap make a chain, and slightly longer ones don't" {
   expect groups_about_x(shape, degrees, 4.99999999) == [[0], [1], [2], [3]]
 }
 
+// The proofs are about the poses' points, and this ties those to `distance`.
+test "two poses share a group just when their distance is within the gap" (
+  shape: Shape,
+  seed: u32,
+) {
+  var rng = random.new(seed)
+  sample = sample_of(shape, any_rotation(edit rng))
+  start = any_rotation(edit rng)
+  for degrees in [1e-7, 1e-3, 1.0, 30.0, 180.0] {
+    poses = [start, sample.any_near(start, degrees, edit rng)]
+    distance = sample.symmetry.distance(poses[0], poses[1])
+    expect sample.symmetry.groups(poses, distance) == [[0, 1]]
+
+    // Near a half turn, a cone's points hardly move apart any more.
+    margin = 1e-11 / (distance / 2.0).cos()
+    if distance > margin {
+      expect sample.symmetry.groups(poses, distance - margin) == [[0], [1]]
+    }
+  }
+}
+
 test "a gap of 0 groups equivalents" (shape: Shape, seed: u32) {
   var rng = random.new(seed)
   sample = sample_of(shape, any_rotation(edit rng))
