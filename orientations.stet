@@ -102,8 +102,14 @@ pub fn Symmetry.rotations(self) -> List<Rotation>? {
 
 // Returns the smallest angle between any equivalents of two orientations.
 pub fn Symmetry.distance(self, a: Rotation, b: Rotation) -> F64 {
+  claim if @rotations() is some(turns) {
+    any gap: Rotation {
+      identical(result, gap.angle()) and finite.is_least(turns, a, b, gap)
+    }
+  }
+
   match @kind {
-    :finite(turns) => finite.distance(turns, a, b)
+    :finite(turns) => finite.gap(turns, a, b).angle()
     :round(axis) => round.distance(axis, a, b)
   }
 }
@@ -111,12 +117,21 @@ pub fn Symmetry.distance(self, a: Rotation, b: Rotation) -> F64 {
 // Returns the equivalent orientation that's the smallest turn from the identity. Orientations that
 // look the same have the same one, whichever generators the symmetry came from.
 pub fn Symmetry.standard(self, orientation: Rotation) -> Rotation {
+  claim if @rotations() is some(turns) {
+    finite.is_least(turns, Rotation.identity(), orientation, result)
+      and finite.makes_alike(turns, Rotation.identity(), orientation, result)
+  }
+
   @least_turn(Rotation.identity(), orientation)
 }
 
 // Returns the smallest turn, about the world's axes, for which `turn.times(from)` looks like `to`.
 // If several are as small, the one whose quaternion has the largest x, then y, then z is chosen.
 pub fn Symmetry.least_turn(self, from: Rotation, to: Rotation) -> Rotation {
+  claim if @rotations() is some(turns) {
+    finite.is_least(turns, from, to, result) and finite.makes_alike(turns, from, to, result)
+  }
+
   match @kind {
     :finite(turns) => finite.least_turn(turns, from, to)
     :round(axis) => round.least_turn(axis, from, to)

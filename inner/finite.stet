@@ -4,29 +4,75 @@
 // between them. So a search costs one dot product for each turn, and only the winner is multiplied.
 
 import math { pi }
+import ./algebra { conjugate, is_within, product }
+import ./alignment
 import ./rotation { Rotation, is_before, point, rounding }
 
-pub fn distance(turns: [Rotation], from: Rotation, to: Rotation) -> F64 {
+// Returns a rotation whose angle is the distance between two orientations.
+pub fn gap(turns: [Rotation], from: Rotation, to: Rotation) -> Rotation {
   require turns.size >= 1
 
+  claim is_least(turns, from, to, result)
+
   difference = to.inverse().times(from)
-  turns[nearest(turns, difference)].angle_to(difference)
+  winner = nearest(turns, difference)
+  turn = turns[winner]
+  proof closeness_is_alignment(turns, from, to, to.inverse(), difference)
+  found = turn.inverse().times(difference)
+  proof alignment.real_part_is_dot(
+    point(turn),
+    point(turn.inverse()),
+    point(difference),
+    point(found),
+  )
+  proof is_least_if_nearest(turns, from, to, difference, winner, winner, found)
+  found
 }
 
 pub fn least_turn(turns: [Rotation], from: Rotation, to: Rotation) -> Rotation {
   require turns.size >= 1
 
+  claim is_least(turns, from, to, result) and makes_alike(turns, from, to, result)
+
   difference = to.inverse().times(from)
   winner = nearest(turns, difference)
   tied = closeness(turns[winner], difference) - rounding
-  var least = to.times(turns[winner]).times(from.inverse())
+  var least = turn_to(from, to, turns[winner])
+  spec var chosen = winner
   for at, turn in turns {
+    invariant 0 <= chosen < turns.size
+      and (chosen == winner or not (closeness(turns[chosen], difference) < tied))
+    invariant is_turn_to(from, to, turns[chosen], least)
+
     if closeness(turn, difference) < tied or at == winner { continue }
-    rival = to.times(turn).times(from.inverse())
-    if is_before(rival, least) { least = rival }
+    rival = turn_to(from, to, turn)
+    if is_before(rival, least) {
+      least = rival
+      spec chosen = at
+    }
   }
 
+  proof closeness_is_alignment(turns, from, to, to.inverse(), difference)
+  proof is_least_if_nearest(turns, from, to, difference, winner, chosen, least)
   least
+}
+
+// Returns the rotation, about the world's axes, that takes `from` to the equivalent of `to` by
+// `turn`.
+fn turn_to(from: Rotation, to: Rotation, turn: Rotation) -> Rotation {
+  claim is_turn_to(from, to, turn, result)
+
+  (goal, back) = (to.times(turn), from.inverse())
+  found = goal.times(back)
+  proof alignment.quotient_aligns(
+    point(from),
+    point(to),
+    point(turn),
+    point(back),
+    point(goal),
+    point(found),
+  )
+  found
 }
 
 // Returns the smallest angle of a turn after the identity, or pi if there's no other.
@@ -58,4 +104,104 @@ pub fn nearest(turns: [Rotation], wanted: Rotation) -> Int {
 }
 
 // Returns the cosine of half the angle between two rotations.
-fn closeness(a: Rotation, b: Rotation) -> F64 { point(a).dot(point(b)).abs() }
+fn closeness(a: Rotation, b: Rotation) -> F64 {
+  claim 0.0 <= result <= 4.1
+
+  point(a).dot(point(b)).abs()
+}
+
+// The cosine of half a rotation's angle.
+pub spec fn half_cosine(turn: Rotation) -> F64 {
+  claim 0.0 <= result <= 1.01
+
+  point(turn).w.abs()
+}
+
+pub spec fn aligned(from: Rotation, to: Rotation, turn: Rotation) -> F64 {
+  claim 0.0 <= result <= 17.0
+
+  alignment.alignment(point(from), point(to), point(turn))
+}
+
+// `found` is as small as the turn from `from` to some equivalent of `to`, and none is smaller.
+pub spec fn is_least(turns: [Rotation], from: Rotation, to: Rotation, found: Rotation) -> Bool {
+  (any turn in turns { half_cosine(found) <= aligned(from, to, turn) + 2e-11 })
+    and every turn in turns { aligned(from, to, turn) <= half_cosine(found) + 2e-11 }
+}
+
+// `found` takes `from` to an equivalent of `to`.
+pub spec fn makes_alike(turns: [Rotation], from: Rotation, to: Rotation, found: Rotation) -> Bool {
+  any turn in turns { takes(from, to, turn, found) }
+}
+
+spec fn takes(from: Rotation, to: Rotation, turn: Rotation, found: Rotation) -> Bool {
+  is_within(product(point(found), point(from)), product(point(to), point(turn)), 4e-12)
+}
+
+spec fn is_turn_to(from: Rotation, to: Rotation, turn: Rotation, found: Rotation) -> Bool {
+  takes(from, to, turn, found) and (half_cosine(found) - aligned(from, to, turn)).abs() <= 6e-12
+}
+
+proof fn closeness_is_alignment(
+  turns: [Rotation],
+  from: Rotation,
+  to: Rotation,
+  back: Rotation,
+  difference: Rotation,
+) {
+  require is_within(point(back), conjugate(point(to)), 1e-13)
+  require is_within(point(difference), product(point(back), point(from)), 1e-13)
+
+  claim every turn in turns {
+    (closeness(turn, difference) - aligned(from, to, turn)).abs() <= 6e-12
+  } by {
+    alignment.difference_aligns(point(from), point(to), point(back), point(difference), point(turn))
+  }
+}
+
+proof fn is_least_if_nearest(
+  turns: [Rotation],
+  from: Rotation,
+  to: Rotation,
+  difference: Rotation,
+  best: Int,
+  chosen: Int,
+  found: Rotation,
+) {
+  require 0 <= best < turns.size, 0 <= chosen < turns.size
+  require every turn in turns {
+    (closeness(turn, difference) - aligned(from, to, turn)).abs() <= 6e-12
+  }
+
+  require every turn in turns {
+    not (closeness(turn, difference) > closeness(turns[best], difference))
+  }
+
+  require chosen == best
+    or not (closeness(turns[chosen], difference) < closeness(turns[best], difference) - rounding)
+  require (half_cosine(found) - aligned(from, to, turns[chosen])).abs() <= 6e-12
+    or (half_cosine(found) - closeness(turns[chosen], difference)).abs() <= 6e-12
+
+  claim is_least(turns, from, to, found)
+
+  (top, own) = (closeness(turns[best], difference), closeness(turns[chosen], difference))
+  is_near_the_top(half_cosine(found), aligned(from, to, turns[chosen]), own, top)
+  prove every turn in turns { aligned(from, to, turn) <= half_cosine(found) + 2e-11 } by {
+    is_under_the_top(half_cosine(found), aligned(from, to, turn), closeness(turn, difference), top)
+  }
+}
+
+proof fn is_near_the_top(found: F64, exact: F64, own: F64, top: F64) {
+  require 0.0 <= found <= 17.0, 0.0 <= exact <= 17.0, 0.0 <= own <= 17.0, 0.0 <= top <= 17.0
+  require (own - exact).abs() <= 6e-12, own >= top or own >= top - rounding
+  require (found - exact).abs() <= 6e-12 or (found - own).abs() <= 6e-12
+
+  claim found <= exact + 2e-11 and top <= found + 1.35e-11
+}
+
+proof fn is_under_the_top(found: F64, exact: F64, own: F64, top: F64) {
+  require 0.0 <= found <= 17.0, 0.0 <= exact <= 17.0, 0.0 <= own <= top <= 17.0
+  require (own - exact).abs() <= 6e-12, top <= found + 1.35e-11
+
+  claim exact <= found + 2e-11
+}
