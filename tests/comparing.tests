@@ -118,3 +118,16 @@ test "no detour is shorter than the distance" (shape: Shape, seed: u32) {
   (a, b, c) = (any_rotation(edit rng), any_rotation(edit rng), any_rotation(edit rng))
   expect symmetry.distance(a, c) <= symmetry.distance(a, b) + symmetry.distance(b, c) + 1e-13
 }
+
+test "equivalents agree near the seam of the finest symmetry that's allowed by default" {
+  var rng = random.new(1)
+  gear = Symmetry.generated_by([turn(z_axis, 0.36)])
+  turns = gear.rotations() else panic("generators give a list")
+  for offset in -20..=20 {
+    start = any_rotation(edit rng)
+    half_step = F64(0.18).to_radians()
+    near_seam = start.times(Rotation.from_axis_angle(z_axis, half_step + 1e-13 * F64(offset)))
+    distance = gear.distance(start, near_seam.times(turns[rng.below(turns.size)]))
+    expect (distance - (half_step - 1e-13 * F64(offset.abs()))).abs() < 1e-12
+  }
+}

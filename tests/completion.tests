@@ -137,3 +137,22 @@ test "a refusal names the limits" {
   expect "{DoesNotClose { limits: Limits { max_size: 23, tolerance: 0.001 } }}"
     == "the generators don't close within 23 rotations (max_size is 23, and tolerance is 0.001)"
 }
+
+// proved.stet supposes this. An angle of 1e-13 is half that much in a quaternion.
+test "a symmetry lists its rotations' products, and their quotients on each side" (seed: u32) {
+  var rng = random.new(seed)
+  gear: List<Rotation> = [turn(z_axis, 360.0 / 500.0), turn(x_axis, 180.0)]
+  generators = if rng.below(20) == 0 {
+    gear
+  } else {
+    generators_of(Solid.all[rng.below(Solid.all.size)])
+  }
+
+  rotations = complete(tilted(generators, any_rotation(edit rng)))
+  for _ in 0..10 {
+    (a, b) = (rotations[rng.below(rotations.size)], rotations[rng.below(rotations.size)])
+    for wanted in [a.times(b), a.inverse().times(b), b.times(a.inverse())] {
+      expect times_listed(rotations, wanted, 1e-13) == 1
+    }
+  }
+}
