@@ -16,6 +16,8 @@ pub data Average { orientation: Rotation, spread: F64 }
 // Widely scattered measurements can have several centers that are each better than anything nearby.
 // The result is then the best that a search finds, which isn't certain to be the best of all.
 pub fn Symmetry.average(self, measurements: [Rotation]) -> Average? {
+  claim (result is none) == measurements.is_empty()
+
   first = try measurements.first()
   reach = @single_center_reach()
   is_tight = measurements.all(measured => @distance(first, measured) < reach)

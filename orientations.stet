@@ -3,6 +3,8 @@
 
 pub module
 
+must only panic explicitly
+
 part average, group_rules, groups
 
 import math { pi }
@@ -88,7 +90,10 @@ pub fn Symmetry.generated_by(generators: [Rotation], limits: Limits = Limits {})
 // The symmetry of an object that looks the same after any turn about `axis`, which is in the
 // object's own axes and may have any length but zero.
 pub fn Symmetry.round(axis: Vector, ends: Ends) -> Symmetry fails InvalidInput {
-  Symmetry { kind: :round(round.Axis { direction: rotation.direction_of(axis), ends }) }
+  claim succeeds == rotation.is_direction(axis)
+
+  direction = round.Direction.of(rotation.direction_of(axis)) else panic("it was scaled to 1")
+  Symmetry { kind: :round(round.Axis { direction, ends }) }
 }
 
 // Lists each rotation once, starting with the identity. Returns none for a round object, which has

@@ -43,7 +43,7 @@ pub fn exact_rotations(rough: [Rotation]) -> List<Rotation>? {
 fn movement(turn: Rotation, axis: Vector) -> F64 { space.angle_between(axis, turn.rotate(axis)) }
 
 // Returns the cosine of the angle between the main axis and the nearest other half turn's axis.
-fn half_turn_height(order: Int, size: Int) -> F64? {
+fn half_turn_height(order: Size, size: Size) -> F64? {
   match (order, size) {
     (3, 12) | (4, 24) | (5, 60) => 0.5 / (pi / F64(order)).sin()
     else => if size == 2 * order { 0.0 } else { none }

@@ -60,6 +60,8 @@ pub fn Rotation.from_quaternion(q: Quaternion) -> Rotation fails InvalidInput {
 
 // Takes the rows of a matrix that multiplies column vectors. It may be off by 0.001.
 pub fn Rotation.from_matrix(rows: [[F64; 3]; 3]) -> Rotation fails InvalidInput {
+  claim (fails :not_finite) == rows.any(row => row.any(part => not part.is_finite()))
+
   columns = [0, 1, 2].map(at => vec3(rows[0][at], rows[1][at], rows[2][at]))
   if not columns.all(column => column.is_finite()) { fail :not_finite }
   matrix = Mat3 { x: columns[0], y: columns[1], z: columns[2] }

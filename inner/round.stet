@@ -9,9 +9,10 @@ import ./rotation { Rotation, Vector, about, is_before, rounding }
 // A cone's ends differ. A plain rod's are alike, so it also looks the same end over end.
 pub type Ends = different | alike
 
+pub type Direction = Vector where (it.length_squared() - 1.0).abs() <= 1e-14
+
 // The direction is in the object's own axes.
-pub data Axis { direction: Vector, ends: Ends }
-  where (direction.length_squared() - 1.0).abs() <= 1e-14
+pub data Axis { direction: Direction, ends: Ends }
 
 // Returns the direction that the axis points in, in the world's axes.
 pub fn Axis.in_pose(self, pose: Rotation) -> Vector {

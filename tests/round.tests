@@ -28,6 +28,13 @@ test "a round axis needs a direction" {
   expect Symmetry.round(vec3(0.0, F64.nan(), 1.0), :alike) fails :not_finite
 }
 
+test "a round axis may have any finite length" (x: F64, y: F64, z: F64) {
+  axis = vec3(x, y, z)
+  if axis.is_finite() and axis.max_abs_component() > 0.0 {
+    expect Symmetry.round(axis, :alike) succeeds
+  }
+}
+
 test "a round object is like a gear with very fine teeth" {
   ends = each(Ends.all)
   flips: List<Rotation> = if ends is :alike { [turn(x_axis, 180.0)] } else { [] }
