@@ -8,7 +8,7 @@
 
 ## Rules that must always hold
 1. Replacing an orientation with an equivalent one changes no distance beyond rounding. Nor does it change a standard representative, a least turn, an average or a group, except where rounding decides a borderline case.
-2. The completed symmetry has every rotation that the generators make, and lists each once, so a cube has exactly twenty-four.
+2. The completed symmetry has every rotation that the generators make and no other, and lists each once, so a cube has exactly twenty-four.
 3. Generators that don't close within the size limit are refused, and those that do are accepted.
 4. The least turn really makes one pose look like the other, and no smaller turn does.
 5. A standard representative looks the same as the orientation that it stands for.
@@ -16,7 +16,9 @@
 7. A bad number, such as a NaN or a mirror's matrix, is refused where it comes in, and never turns into an answer.
 
 ## Other rules that a user would notice
-- Rounding means 1e-12. Turns whose angles are that close tie, and a step that's over `max_gap` by only a few times that still joins a group.
+- Rounding means 1e-12. Turns whose angles are that close tie, and a step that's over `max_gap` by only a few times that still joins a group. For cones that are nearly opposite, that grows to about 0.000003.
+- A symmetry that's finer than the default limit allows has more rounding: up to about 1e-15 times its size, for a pose that's midway between two equivalents.
+- `rotate` doesn't check its vector, so a NaN in it comes out as a NaN.
 - Of least turns or standards that tie, the one whose quaternion has the largest x, then y, then z is chosen. So a cube at -45° about z has the standard +45°.
 - A quaternion is given with the sign that makes w positive, or for a half turn, the first of x, y and z that isn't zero.
 - `rotations()` starts with the identity. A generator that's within the tolerance of the identity adds nothing.

@@ -68,15 +68,27 @@ Several steps of a finer symmetry, such as 113/710 of a turn, need more places: 
 For a million cubes on one core, distances take 0.1 s and groups take 1 to 2 s. An average takes under a second if the poses are close together, and about 30 s if they're wholly random. A symmetry of 10,000 rotations is completed in 0.1 s, and one of 100,000 in 8 s. bench/main.stet measures these.
 
 ## What's proved, and what's tested
-Proved, for calls that return:
-- A completed symmetry is within the size limit, and lists no rotation twice.
-- `groups` puts every pose in exactly one group, and no group is empty.
-- An axis and angle, or a quaternion, is refused exactly when a number isn't finite or the length is zero.
+The proofs cover calls that return. They stop at sines and arc tangents, so they're about quaternions, and turning those into angles is only tested.
 
-Checked on every call, with a proof that the check is enough: a `Rotation` always holds a quaternion of length 1, to within rounding, and so never a NaN.
+### Proved
+- **Generators are only refused for a reason that their products show.** Either there are more than the limit, with no two within the tolerance, or they come near to closing but miss by more than 1e-13 radians. That rounded generators are accepted is only tested.
+- **A distance, a least turn and a standard are the smallest** of all that the symmetry's list of rotations gives. A least turn really leads to an equivalent of its goal, and a standard is an equivalent of its pose. "Smallest" compares the cosine of half the angle, to within 2e-11. That's about 6e-11 radians at a right angle, but 0.00002 near zero, where the tests are much tighter. Round objects are only tested.
+- **Replacing either pose with an equivalent changes no distance,** by the same measure and to within 5e-11 (proved.stet). This supposes that the list is a group to within 1e-13, which is only tested. So are round objects.
+- **`groups` puts every pose in exactly one group,** and no group is empty.
+- **Two close poses share a group, and a group is always joined by a chain of close poses.** Here "close" is the straight line between two points, which are the poses' quaternions or their round axes' directions. The k-d tree is proved to find exactly the points within that reach. That a pose's point and the reach agree with `distance` and `max_gap` is only tested.
+- Products and inverses of rotations follow the quaternions' algebra, to within 1e-13.
+- An axis and angle, a round axis or a quaternion is refused exactly when a number isn't finite or the length is zero. A matrix with a number that isn't finite is refused. An average is none just when there are no poses.
+- No index is out of range, and no integer overflows. The package has five `panic` calls of its own, for what should never happen.
 
-Everything else is only tested, against known answers and plain versions, on ten solids, cones and rods:
-- Generators that close are accepted and give all their rotations, such as a cube's 24, and others are refused.
-- Distances, least turns and standards are the smallest, and the same for equivalent poses, even at ties.
-- Groups have the right members, averages have the least spread, and equivalent poses change neither.
-- Bad matrices are refused.
+### Checked on every call, with a proof that the check is enough
+- A completed symmetry is within the size limit, starts with the identity, and lists no rotation twice. It has every generator, and every listed rotation times a generator. It has nothing else: each of its other rotations is an earlier one times a generator. All of that is to within the tolerance, and a list that fails it is never returned.
+- A `Rotation` always holds a quaternion of length 1, to within rounding, and so never a NaN.
+
+### Only tested
+These are tested against known answers and plain versions, on ten solids, fine gears, cones and rods:
+- Each solid has its known size, such as a cube's 24, and its list is exact to within 1e-13.
+- Generators with six decimal places are accepted as described above, as quaternions, as matrices, and with the worst error that six places allow. Generators that don't close are refused.
+- Distances, least turns and standards are right to within 1e-12 radians, and are the same for equivalent poses, even at ties.
+- Groups match trying every pair with `distance`, even at the edge of `max_gap`, and their order is as NOTES.md says.
+- Averages have the least spread, including for poses just inside the limit where that's promised. Equivalent poses change neither an average nor a group.
+- A matrix that mirrors, stretches or shears is refused.
