@@ -119,17 +119,11 @@ fn Symmetry.take_neighbors(
     taken.has(id) == ((old taken).has(id) or ((old pool).has(id) and not pool.has(id)))
   }
 
-  proof rotation.products_return()
   match @kind {
     :finite(turns) => for at, turn in turns {
-      invariant identical(pool.points, old pool.points)
       invariant every id: Int {
         pool.has(id)
           == ((old pool).has(id) and not is_step_by(turns[..at], pose, pool.points[id], radius))
-      }
-
-      invariant every id: Int {
-        taken.has(id) == ((old taken).has(id) or ((old pool).has(id) and not pool.has(id)))
       }
 
       point = rotation.point(pose.times(turn))

@@ -21,7 +21,6 @@ pub proof fn an_equivalent_changes_no_distance(
   claim are_alike(symmetry.distance(a, b), symmetry.distance(a, b.times(step)))
 
   turns = symmetry.rotations() else []
-  rotation.products_return()
   prove every before: Rotation {
     every after: Rotation {
       if is_least(turns, a, b, before) and is_least(turns, a.times(step), b, after) {
@@ -114,10 +113,6 @@ proof fn from_is_replaced(
     any turn in turns { is_product(both, turn, turns[at]) }
   }
 
-  prove every both in turns {
-    any turn in turns { are_near(aligned(other, to, both), aligned(from, to, turn)) }
-  }
-
   is_no_larger(turns, from, to, before, other, to, after)
   is_no_larger(turns, other, to, after, from, to, before)
 }
@@ -163,12 +158,6 @@ proof fn to_is_replaced(
 
   prove every both in turns {
     any turn in turns { is_product(both, turns[at], turn) }
-  }
-
-  prove every both in turns {
-    any turn in turns {
-      are_near(aligned(from, to, both), aligned(from, other, turn))
-    }
   }
 
   is_no_larger(turns, from, to, before, from, other, after)

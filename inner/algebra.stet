@@ -50,7 +50,6 @@ pub proof fn product_is_unit(a: Point, b: Point) {
   unit_is_small(a)
   unit_is_small(b)
   prove has_length_1(product(a, b), 8e-14)
-  unit_is_small(product(a, b))
 }
 
 pub proof fn within_is_short(a: Point, b: Point, tolerance: F64) {
@@ -93,7 +92,6 @@ proof fn side_is_short(side: F64, squared: F64, tolerance: F64) {
   claim side.abs() <= 0.51 * tolerance
 
   square_is_larger(side.abs(), tolerance)
-  prove side * side <= 0.254 * tolerance * tolerance
 }
 
 proof fn square_is_larger(gap: F64, tolerance: F64) {

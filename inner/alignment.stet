@@ -95,7 +95,6 @@ proof fn quotient_undoes(from: Small, inverse: Small, goal: Small, quotient: Sma
   conjugate_cancels(goal, from)
   product_is_bounded(quotient, from)
   product_is_bounded(exact, from)
-  errors_add(product(quotient, from), product(exact, from), goal, 2.6e-12, 2e-13)
 }
 
 // Turning `to` by `step` and then by `turn` is the same as turning it by their product, `both`.
@@ -161,8 +160,6 @@ proof fn sizes_are_near(a: F64, b: F64, c: F64, d: F64) {
 
   claim (a.abs() - d.abs()).abs() <= 6e-12
 
-  prove (a - d).abs() <= 5.5e-12 or (a + d).abs() <= 5.5e-12 by { cases (d - c).abs() <= 2.2e-12 }
-
   signs_drop(a, d)
 }
 
@@ -171,9 +168,7 @@ proof fn signs_drop(a: F64, b: F64) {
 
   claim (a.abs() - b.abs()).abs() <= 6e-12
 
-  if a >= 0.0 {
-    prove (a - b.abs()).abs() <= 5.8e-12 by { cases b >= 0.0 }
-  } else {
+  if a < 0.0 {
     prove (a + b.abs()).abs() <= 5.8e-12 by { cases b >= 0.0 }
   }
 }

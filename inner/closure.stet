@@ -33,8 +33,6 @@ pub fn complete(generators: [Rotation], max_size: Size, tolerance: F64) -> List<
     if closes_exactly(rough, generators, tolerance) { return rough }
   }
 
-  prove do_not_close(rough, generators, max_size, tolerance)
-
   // A generator's error adds up over a product, so n steps of a rounded 1/n turn miss the identity
   // by n times as much. For the finest symmetry that can be recognized, this slack is about midway
   // between that and one step.
@@ -60,8 +58,7 @@ pub fn products_of(generators: [Rotation], max_size: Size, tolerance: F64) -> Li
   proof rotation.products_return()
   var found: List<Rotation> = [Rotation.identity()], done: Size = 0
   while done < found.size {
-    invariant done <= found.size <= max_size
-    invariant are_products(found, generators) and has_no_repeats(found, tolerance)
+    // No generator leads out of the list from the rotations that are done.
     invariant if tolerance >= rounding {
       every at in 0..done { lists_products(found, found[at], generators, tolerance) }
     }
@@ -69,11 +66,7 @@ pub fn products_of(generators: [Rotation], max_size: Size, tolerance: F64) -> Li
     decreases max_size - done
 
     for tried, generator in generators {
-      invariant done < found.size <= max_size
       invariant are_products(found, generators) and has_no_repeats(found, tolerance)
-      invariant if tolerance >= rounding {
-        every at in 0..done { lists_products(found, found[at], generators, tolerance) }
-      }
 
       invariant if tolerance >= rounding {
         lists_products(found, found[done], generators[..tried], tolerance)
@@ -105,15 +98,12 @@ fn made_exact(rough: [Rotation], generators: [Rotation], tolerance: F64) -> List
   exact = fit.tilt_to_match(try ideal.exact_rotations(rough), generators).sorted_by(sort_key)
   var found: List<Rotation> = [Rotation.identity()], done: Size = 0
   while done < found.size {
-    invariant done <= found.size <= rough.size
     invariant are_near_products(found, generators, tolerance) and has_no_repeats(found, tolerance)
     invariant every at in 0..done { lists_products(found, found[at], generators, tolerance) }
     decreases rough.size - done
 
     for tried, generator in generators {
-      invariant done < found.size <= rough.size
       invariant are_near_products(found, generators, tolerance) and has_no_repeats(found, tolerance)
-      invariant every at in 0..done { lists_products(found, found[at], generators, tolerance) }
       invariant lists_products(found, found[done], generators[..tried], tolerance)
 
       product = found[done].times(generator)

@@ -40,8 +40,11 @@ pub fn least_turn(turns: [Rotation], from: Rotation, to: Rotation) -> Rotation {
   var least = turn_to(from, to, turns[winner])
   spec var chosen = winner
   for at, turn in turns {
+    // The turn that's chosen so far is the winner, or ties with it.
     invariant 0 <= chosen < turns.size
       and (chosen == winner or not (closeness(turns[chosen], difference) < tied))
+
+    // And `least` is the one that it leads to.
     invariant is_turn_to(from, to, turns[chosen], least)
 
     if closeness(turn, difference) < tied or at == winner { continue }
@@ -94,7 +97,6 @@ pub fn nearest(turns: [Rotation], wanted: Rotation) -> Int {
   var best = 0, best_closeness = closeness(turns[0], wanted)
   for at in 1..turns.size {
     invariant 0 <= best < at and identical(best_closeness, closeness(turns[best], wanted))
-    invariant every turn in turns[..at] { not (closeness(turn, wanted) > best_closeness) }
 
     next = closeness(turns[at], wanted)
     if next > best_closeness { (best, best_closeness) = (at, next) }

@@ -23,7 +23,6 @@ pub fn Pool.new(points: [Point]) -> Pool {
   claim every id: Int { result.has(id) == (0 <= id < points.size) }
 
   var entries = List.filled_by(points.size, id => Entry { point: points[id], id })
-  prove every id in 0..points.size { entries[id].id == id }
   Pool { root: build(edit entries, proof_only(points)), points: proof_only(points) }
 }
 
@@ -97,8 +96,6 @@ fn partition(edit entries: [Entry], axis: Int, middle: F64) -> Int {
 
   var count = 0
   for at in 0..entries.size {
-    invariant 0 <= count <= at and is_permutation(entries, old entries)
-
     if entries[at].point.component(axis) < middle {
       entries.swap(at, count)
       count += 1

@@ -52,15 +52,7 @@ proof fn square_is_no_larger(center: F64, near: F64, far: F64) {
 
   claim (near - center) * (near - center) <= (far - center) * (far - center) * 1.0000001 + 1e-26
 
-  prove (near - center).abs() <= (far - center).abs() by { cases center <= near <= far }
-
-  squares_keep_order(near - center, far - center)
-}
-
-proof fn squares_keep_order(small: F64, large: F64) {
-  require small.abs() <= large.abs() <= 201.0
-
-  claim small * small <= large * large * 1.0000001 + 1e-26
+  prove (near - center).abs() <= (far - center).abs()
 }
 
 proof fn sum_is_no_larger(near: Point, far: Point) {

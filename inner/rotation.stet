@@ -125,7 +125,6 @@ pub fn Rotation.inverse(self) -> Rotation {
   claim never panics
   claim is_within(point(result), conjugate(point(self)), 1e-13)
 
-  proof algebra.unit_is_small(point(self))
   raw = @unit.inverse()
   prove identical(as_point(raw), conjugate(point(self)))
   prove is_small(as_point(raw)) and has_length_1(as_point(raw), 1e-13)
@@ -160,7 +159,6 @@ pub fn is_near(a: Rotation, b: Rotation, tolerance: F64) -> Bool {
       algebra.short_is_within(p, q, tolerance)
     } else {
       prove identical((p - -q).length_squared(), (p + q).length_squared())
-      algebra.short_is_within(p, -q, tolerance)
     }
   }
 
