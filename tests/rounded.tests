@@ -157,3 +157,13 @@ test "few angles that were picked at random pass for a symmetry" {
 
   expect accepted <= 6
 }
+
+test "a rounded step isn't taken for many steps of a much finer symmetry" {
+  // These are 1/80 of a turn to four places, and 1/181 to five.
+  (step, limits, size) = each(
+    (quaternion(0.9992, 0.0, 0.0, 0.0393), Limits { tolerance: 1e-3 }, 80),
+    (quaternion(0.99985, 0.0, 0.0, 0.01736), Limits { max_size: 5000, tolerance: 1e-4 }, 181),
+  )
+
+  expect Symmetry.generated_by([step], limits).rotations()?.size == size
+}
