@@ -167,3 +167,33 @@ test "a rounded step isn't taken for many steps of a much finer symmetry" {
 
   expect Symmetry.generated_by([step], limits).rotations()?.size == size
 }
+
+// Returns the size that's found for a gear whose generators are each off by up to `error`, or none
+// if they're refused.
+fn rough_size(exact: [Rotation], error: F64, limits: Limits, edit rng: random.Rng) -> Int? {
+  // Only an error about a generator's own axis adds up over its powers.
+  rough = tilted(exact, any_rotation(edit rng)).map(generator => {
+    axis = if rng.below(2) == 0 { any_vector(edit rng) } else { generator.axis() else z_axis }
+    generator.times(Rotation.from_axis_angle(axis, error * (2.0 * rng.float() - 1.0)))
+  })
+
+  symmetry = Symmetry.generated_by(rough, limits) catch _ { return none }
+  symmetry.rotations()?.size
+}
+
+// Each of the ways that README.md gives to generate a gear by one step, with the size that it has.
+fn gears_by_one_step(sides: Int) -> List<(List<Rotation>, Int)> {
+  (spin, flip) = (turn(z_axis, 360.0 / F64(sides)), turn(x_axis, 180.0))
+  [([spin], sides), ([spin, flip], 2 * sides), ([flip, flip.times(spin)], 2 * sides)]
+}
+
+test "at any tolerance, errors of a fifth of it don't change a gear's size" (seed: u32) {
+  var rng = random.new(seed)
+  limits = Limits { max_size: 100_000, tolerance: 0.01 / F64(30).pow(rng.float()) }
+  most_sides = (10.0 / limits.tolerance).sqrt().to_int_clamped(2, 1000)
+  for _ in 0..4 {
+    for (exact, size) in gears_by_one_step(rng.between(2, most_sides)) {
+      expect rough_size(exact, limits.tolerance / 5.0, limits, edit rng) == size
+    }
+  }
+}
