@@ -24,13 +24,45 @@ pub fn complete(generators: [Rotation], max_size: Size, tolerance: F64) -> List<
     any products: List<Rotation> { do_not_close(products, generators, max_size, tolerance) }
   }
 
-  rough = products_of(generators, max_size, tolerance)
-  if rough.size <= max_size {
-    if made_exact(rough, generators, tolerance) is some(turns) { return turns }
+  closed = by_products(generators, max_size, tolerance)
 
-    // Products that close exactly are a symmetry as they are. No such case is known to get here,
-    // but this keeps a slip in the geometry, which isn't proved, from refusing exact generators.
-    if closes_exactly(rough, generators, tolerance) { return rough }
+  // The products of a rounded step can miss the identity, and go on around until they meet it by
+  // chance. So unless the generators are exact, a simpler symmetry that they're near comes first.
+  if closed is some(turns) {
+    is_exact = generators.all(generator => has_near(turns, generator, exact_error))
+    if is_exact or not could_be_chance(turns, generators, tolerance) { return turns }
+  }
+
+  by_nearness(generators, max_size, tolerance) else closed
+}
+
+// Returns the symmetry of generators whose products close to within `tolerance`.
+fn by_products(generators: [Rotation], max_size: Size, tolerance: F64) -> List<Rotation>? {
+  require max_size >= 1, tolerance >= rounding
+
+  claim if result is some(turns) {
+    turns.size <= max_size and is_complete(turns, generators, tolerance)
+  }
+
+  claim if result is none {
+    any products: List<Rotation> { do_not_close(products, generators, max_size, tolerance) }
+  }
+
+  rough = products_of(generators, max_size, tolerance)
+  if rough.size > max_size { return none }
+  if made_exact(rough, generators, tolerance) is some(turns) { return turns }
+
+  // Products that close exactly are a symmetry as they are. No such case is known to get here,
+  // but this keeps a slip in the geometry, which isn't proved, from refusing exact generators.
+  if closes_exactly(rough, generators, tolerance) { rough } else { none }
+}
+
+// Returns the symmetry that each generator is within `tolerance` of, unless that could be chance.
+fn by_nearness(generators: [Rotation], max_size: Size, tolerance: F64) -> List<Rotation>? {
+  require max_size >= 1
+
+  claim if result is some(turns) {
+    turns.size <= max_size and is_complete(turns, generators, tolerance)
   }
 
   // A generator's error adds up over a product, so n steps of a rounded 1/n turn miss the identity

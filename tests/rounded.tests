@@ -168,6 +168,12 @@ test "a rounded step isn't taken for many steps of a much finer symmetry" {
   expect Symmetry.generated_by([step], limits).rotations()?.size == size
 }
 
+test "exact steps of a fine symmetry aren't taken for a simpler one that's near" {
+  (step, limits) = (turn(z_axis, 360.0 * 12.0 / 959.0), Limits { tolerance: 1e-3 })
+  generators = tilted([step], turn(vec3(1.0, 2.0, 3.0), 40.0))
+  expect Symmetry.generated_by(generators, limits).rotations()?.size == 959
+}
+
 // Returns the size that's found for a gear whose generators are each off by up to `error`, or none
 // if they're refused.
 fn rough_size(exact: [Rotation], error: F64, limits: Limits, edit rng: random.Rng) -> Int? {
