@@ -203,3 +203,17 @@ test "at any tolerance, errors of a fifth of it don't change a gear's size" (see
     }
   }
 }
+
+test "a six-place step keeps its size when the limits are raised" {
+  (sides, tolerance) = each((720, 1e-4), (602, 1e-4), (1391, 1e-5))
+  var rng = random.new(1)
+  step = rounded(turn(z_axis, 360.0 / F64(sides)), :quaternion, edit rng)
+  limits = Limits { max_size: 5000, tolerance }
+  expect Symmetry.generated_by([step], limits).rotations()?.size == sides
+}
+
+test "a prism may have as many sides as a pyramid" {
+  var rng = random.new(1)
+  generators = [rounded(turn(z_axis, 0.36), :quaternion, edit rng), turn(x_axis, 180.0)]
+  expect Symmetry.generated_by(generators, Limits { max_size: 2000 }).rotations()?.size == 2000
+}
