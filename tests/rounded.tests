@@ -190,7 +190,11 @@ fn rough_size(exact: [Rotation], error: F64, limits: Limits, edit rng: random.Rn
 // Each of the ways that README.md gives to generate a gear by one step, with the size that it has.
 fn gears_by_one_step(sides: Int) -> List<(List<Rotation>, Int)> {
   (spin, flip) = (turn(z_axis, 360.0 / F64(sides)), turn(x_axis, 180.0))
-  [([spin], sides), ([spin, flip], 2 * sides), ([flip, flip.times(spin)], 2 * sides)]
+
+  // The step between two half turns has both of their errors, so it can't be as fine.
+  fewer = sides / 2
+  next_flip = flip.times(turn(z_axis, 360.0 / F64(fewer)))
+  [([spin], sides), ([spin, flip], 2 * sides), ([flip, next_flip], 2 * fewer)]
 }
 
 test "at any tolerance, errors of a fifth of it don't change a gear's size" (seed: u32) {
@@ -216,4 +220,17 @@ test "a prism may have as many sides as a pyramid" {
   var rng = random.new(1)
   generators = [rounded(turn(z_axis, 0.36), :quaternion, edit rng), turn(x_axis, 180.0)]
   expect Symmetry.generated_by(generators, Limits { max_size: 2000 }).rotations()?.size == 2000
+}
+
+test "a six-place gear has its true size at any limits that have room for it" {
+  set_time_limit(120s)
+  var rng = random.new(1)
+  for _ in 0..25 {
+    for (exact, size) in gears_by_one_step(rng.between(2, 1000)) {
+      widest = min(1.0 / F64(size), 0.01)
+      tolerance = 1e-5 * (widest / 1e-5).pow(rng.float())
+      limits = Limits { max_size: rng.between(size, 2500), tolerance }
+      expect rough_size(exact, 2e-6, limits, edit rng) == size
+    }
+  }
 }
