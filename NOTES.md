@@ -24,6 +24,7 @@
 - `rotations()` starts with the identity. A generator that's within the tolerance of the identity adds nothing.
 - "Few sides" is the square root of 0.1 / `tolerance`, and at least 6. That's 100 by default.
 - Generators can be within the tolerance of two symmetries, as 1/80 of a turn is of 12/959 at a tolerance of 0.001. One that they give exactly (to 1e-13) wins. Otherwise it's the one that has few sides or was given by its smallest turn.
+- A rounded smallest turn gives the number of sides that it's nearest to. That goes up to about 2,000 sides, or 2π / √`tolerance` if that's more. Beyond that, its products have to close.
 - With the default limits, a generator that's off by up to a fifth of the tolerance is accepted on the README's terms. One that's off by more than the tolerance never is, and in between it depends on the others.
 - An average is given as a standard representative. If several are equally good, one is returned, and it doesn't depend on the order of the poses.
 - The search for an average takes at most 200 steps from a start, so for poses with almost no center it can stop short of the exact one.

@@ -11,6 +11,10 @@ import ./rotation { Rotation, is_near, point, rounding }
 // rough copies of a rotation could count as different while their products counted as the same.
 const exact_error = 1e-13
 
+// About 1/2,000 of a turn. At six places, the number of finer steps in a turn would be a guess. So
+// they're only recognized at a tolerance under the default, which says that they have more places.
+const finest_rounded_step = F64(1e-5).sqrt()
+
 // Returns the exact symmetry that the generators make to within `tolerance`, starting with the
 // identity, or none if it has more than `max_size` rotations or there isn't one.
 pub fn complete(generators: [Rotation], max_size: Size, tolerance: F64) -> List<Rotation>? {
@@ -66,12 +70,15 @@ fn by_nearness(generators: [Rotation], max_size: Size, tolerance: F64) -> List<R
   }
 
   // A generator's error adds up over a product, so n steps of a rounded 1/n turn miss the identity
-  // by n times as much. For the finest symmetry that can be recognized, this slack is about midway
-  // between that and one step.
-  slack = tolerance.sqrt()
-  finest = (tau / slack).to_int_clamped(1, max_size)
-  rougher = products_of(generators, finest, slack)
-  if rougher.size > finest { return none }
+  // by n times as much. The slack allows for that, but stays under half of a step that was given,
+  // or the products would seem to close a step early. Rough copies of one rotation aren't a step.
+  finest_step = max(min(tolerance.sqrt(), finest_rounded_step), 3.0 * tolerance)
+  slack = min(tolerance.sqrt(), least_given_turn(generators, finest_step) / 2.0)
+
+  // A prism has two rotations for each step.
+  most = (2.0 * tau / slack).to_int_clamped(1, max_size)
+  rougher = products_of(generators, most, slack)
+  if rougher.size > most { return none }
 
   turns = try made_exact(rougher, generators, tolerance)
   if could_be_chance(turns, generators, tolerance) { none } else { turns }
@@ -175,8 +182,22 @@ fn could_be_chance(turns: [Rotation], generators: [Rotation], tolerance: F64) ->
   step = finite.smallest_turn(turns)
   if (tau / step).round() <= few_sides { return false }
 
+  least_given_turn(generators, step / 2.0) >= 1.5 * step
+}
+
+// Returns the smallest angle, from `lowest` up, of a generator or of the turn between two of them.
+// It's infinite if there's none.
+fn least_given_turn(generators: [Rotation], lowest: F64) -> F64 {
   given = [Rotation.identity()] + generators
-  not given.any(a => given.any(b => (a.angle_to(b) / step).round() == 1.0))
+  var least = F64.infinity()
+  for at, later in given {
+    for earlier in given[..at] {
+      angle = earlier.angle_to(later)
+      if angle >= lowest { least = min(least, angle) }
+    }
+  }
+
+  least
 }
 
 // Two rotations' keys differ by less than the angle between them. The weights are unrelated
