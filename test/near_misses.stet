@@ -1,43 +1,79 @@
-// Groups dense clusters of measurements that are just too far apart to join. Each case would take
-// many minutes if every member of one cluster were compared with the whole of the other.
+// Groups two dense clusters that are just too far apart to join, in many shapes. It would take
+// minutes if every member of one cluster were compared with the whole of the other.
 
 import math { pi }
-import orientations { Gap, Rotation, Symmetry }
+import orientations { Rotation, Symmetry }
 import random
 import vectors { vec3 }
 
 const count = 200_000
+const apart = F64(5).to_radians()
 
-// A fast run takes a fraction of a second.
+// A case takes a fraction of a second.
 const time_limit = 10s
 
-// Whether the measurements at even and odd positions are found to be two groups, in good time.
-fn are_told_apart(name: Str, symmetry: Symmetry, measurements: [Rotation], max_gap: Gap) -> Bool {
+// Where the outer cluster is, around the inner one.
+type Outer = heap | ring | shell
+
+// The clusters are `apart`, and the gap is short of that by `margin`. The inner one is blurred by
+// `blur` times the margin.
+data Case { outer: Outer, margin: F64, blur: F64 }
+
+// Even positions are in the inner cluster. Each pose is given as any of its equivalents.
+fn measure(symmetry: Symmetry, case: Case, edit rng: random.Rng) -> List<Rotation> {
+  turns = symmetry.rotations() else [Rotation.identity()]
+  List.filled_by(count, at => {
+    any_axis = vec3(rng.normal(), rng.normal(), rng.normal())
+    pose = if at % 2 == 0 {
+      Rotation.from_axis_angle(any_axis, case.blur * case.margin * rng.float())
+    } else {
+      axis = match case.outer {
+        :heap => vec3(1.0, 0.0, 0.0)
+        :ring => vec3(any_axis.x, any_axis.y, 0.0)
+        :shell => any_axis
+      }
+
+      Rotation.from_axis_angle(axis, apart)
+    }
+
+    pose.times(turns[rng.below(turns.size)])
+  })
+}
+
+fn is_told_apart(symmetry: Symmetry, case: Case, edit rng: random.Rng) -> Bool {
+  measurements = measure(symmetry, case, edit rng)
   start = Clock.monotonic()
-  groups = symmetry.groups(measurements, max_gap)
+  groups = symmetry.groups(measurements, apart - case.margin)
   time = Clock.monotonic() - start
   is_right = groups == [0, 1].map(first => List.filled_by(count / 2, at => first + 2 * at))
-  if not is_right or time > time_limit { Log.line("{name}: {groups.size} groups in {time}") }
-  is_right and time <= time_limit
+  if is_right and time <= time_limit { return true }
+  Log.line("{case}: {groups.size} groups in {time}")
+  false
 }
 
 fn main() -> u8 {
   (x_axis, z_axis) = (vec3(1.0, 0.0, 0.0), vec3(0.0, 0.0, 1.0))
   cube =
     Symmetry.generated_by([x_axis, z_axis].map(axis => Rotation.from_axis_angle(axis, pi / 2.0)))
-  apart = F64(5).to_radians()
-  heaps = List.filled_by(count, at => Rotation.from_axis_angle(z_axis, apart * F64(at % 2)))
+  rod = Symmetry.round(z_axis, :alike)
 
-  var rng = random.new(1)
-  shell = List.filled_by(count, at => {
-    axis = vec3(rng.normal(), rng.normal(), rng.normal())
-    Rotation.from_axis_angle(axis, if at % 2 == 0 { 1e-5 * rng.float() } else { apart })
-  })
-
-  passes = [
-    are_told_apart("two repeated readings", cube, heaps, apart - 1e-9),
-    are_told_apart("a cluster inside a shell", cube, shell, 0.98 * apart),
+  // A rod's poses only have two dimensions, so its shell is a ring.
+  shapes: List<(Symmetry, Outer)> = [
+    (cube, :heap),
+    (cube, :ring),
+    (cube, :shell),
+    (rod, :heap),
+    (rod, :ring),
   ]
 
-  if passes.has(false) { 1 } else { 0 }
+  var rng = random.new(1)
+  for (symmetry, outer) in shapes {
+    for margin in [2e-3, 1e-6, 1e-10] {
+      for blur in [0.0, 0.9] {
+        if not is_told_apart(symmetry, Case { outer, margin, blur }, edit rng) { return 1 }
+      }
+    }
+  }
+
+  0
 }
