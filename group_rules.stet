@@ -3,12 +3,12 @@
 part of orientations
 
 // Which measurements are one step from which, as their points show it.
-spec data Steps { symmetry: Symmetry, poses: List<Rotation>, points: List<Point>, radius: F64 }
+spec data Steps { symmetry: Symmetry, points: List<Point>, radius: F64 }
 
 spec fn Steps.joins(self, from: Int, to: Int) -> Bool {
-  0 <= from < @poses.size
+  0 <= from < @points.size
     and 0 <= to < @points.size
-    and @symmetry.is_step(@poses[from], @points[to], @radius)
+    and @symmetry.is_step(@points[from], @points[to], @radius)
 }
 
 spec fn Steps.never_cross(self, sides: [Bool]) -> Bool {
@@ -57,19 +57,27 @@ spec fn Steps.is_flooding(
 }
 
 // Whether a point is within `radius` of one that stands for a pose.
-spec fn Symmetry.is_step(self, pose: Rotation, point: Point, radius: F64) -> Bool {
+spec fn Symmetry.is_step(self, pose: Point, point: Point, radius: F64) -> Bool {
   match @kind {
     :finite(turns) => is_step_by(turns, pose, point, radius)
-    :round(axis) => reach.is_close(point, Vec4.of(axis.in_pose(pose), 0.0), radius)
-      or (axis.ends is :alike and reach.is_close(point, -Vec4.of(axis.in_pose(pose), 0.0), radius))
+    :round(axis) => reach.is_close(point, pose, radius)
+      or (axis.ends is :alike and reach.is_close(point, -pose, radius))
   }
 }
 
-spec fn is_step_by(turns: [Rotation], pose: Rotation, point: Point, radius: F64) -> Bool {
+spec fn is_step_by(turns: [Rotation], pose: Point, point: Point, radius: F64) -> Bool {
   any turn in turns {
-    reach.is_close(point, rotation.point(pose.times(turn)), radius)
-      or reach.is_close(point, -rotation.point(pose.times(turn)), radius)
+    reach.is_close(point, algebra.product(pose, rotation.point(turn)), radius)
+      or reach.is_close(point, -algebra.product(pose, rotation.point(turn)), radius)
   }
+}
+
+// A pose's point has a length of 1. This only says enough to keep its equivalents in range.
+spec fn is_pose(point: Point) -> Bool {
+  point.x.abs() <= 20.0
+    and point.y.abs() <= 20.0
+    and point.z.abs() <= 20.0
+    and point.w.abs() <= 20.0
 }
 
 spec fn share_a_group(groups: [List<Int>], a: Int, b: Int) -> Bool {

@@ -11,12 +11,7 @@ pub type Gap = F64 where it >= 0.0
 // than `max_gap` radians. A step that's only over by rounding counts, so a gap of 0 groups those
 // that look the same. Members are in order, and groups are in the order of their first members.
 pub fn Symmetry.groups(self, measurements: [Rotation], max_gap: Gap) -> List<List<Int>> {
-  spec steps = Steps {
-    symmetry: self,
-    poses: measurements,
-    points: @points(measurements),
-    radius: @radius(max_gap),
-  }
+  spec steps = Steps { symmetry: self, points: @points(measurements), radius: @radius(max_gap) }
 
   claim is_partition(result, measurements.size)
 
@@ -39,7 +34,7 @@ pub fn Symmetry.groups(self, measurements: [Rotation], max_gap: Gap) -> List<Lis
     }
   }
 
-  firsts = @first_members(measurements, @points(measurements), @radius(max_gap))
+  firsts = @first_members(@points(measurements), @radius(max_gap))
   prove every sides: List<Bool> {
     if steps.never_cross(sides) {
       every at in 0..firsts.size { sides[at] == sides[firsts[at]] }
@@ -50,16 +45,10 @@ pub fn Symmetry.groups(self, measurements: [Rotation], max_gap: Gap) -> List<Lis
 }
 
 // Returns, for each measurement, the position of the first one in its group.
-fn Symmetry.first_members(
-  self,
-  measurements: [Rotation],
-  points: [Point],
-  radius: F64,
-) -> List<Int> {
-  spec steps = Steps { symmetry: self, poses: measurements, points, radius }
+fn Symmetry.first_members(self, points: [Point], radius: F64) -> List<Int> {
+  spec steps = Steps { symmetry: self, points, radius }
 
-  require points.size == measurements.size
-  proved require every point in points { reach.is_in_range(point) }
+  proved require every point in points { is_pose(point) }
 
   claim result.size == points.size and every first in result { 0 <= first < points.size }
   claim every a in 0..points.size {
@@ -76,66 +65,96 @@ fn Symmetry.first_members(
 
   var unreached = Pool.new(points)
   var firsts = List.filled<Int?>(points.size, none)
-  var reached = List<Int>()
   for first in 0..points.size {
-    invariant identical(unreached.points, points)
-      and firsts.size == points.size
-      and reached.is_empty()
+    invariant identical(unreached.points, points) and firsts.size == points.size
     invariant every at in 0..first { firsts[at] is not none }
     invariant steps.is_flooding(firsts, unreached, [], first - 1)
 
-    reached.push(first)
-    while reached.pop() is some(member) {
+    if firsts[first] is not none { continue }
+    var reached: List<Int> = [first], batch_size = 1
+    while not reached.is_empty() {
       invariant identical(unreached.points, points) and firsts.size == points.size
       invariant every at in 0..first + 1 { firsts[at] is not none or reached.has(at) }
+      invariant every member in reached { 0 <= member < firsts.size }
       invariant steps.is_flooding(firsts, unreached, reached, first)
+      invariant batch_size >= 1
       decreases (firsts.count(label => label is none), reached.size)
 
-      if firsts[member] is not none { continue }
-      firsts[member] = first
-      @take_neighbors(measurements[member], radius, edit unreached, edit reached)
+      count = min(batch_size, reached.size)
+      batch = reached.split_off(reached.size - count).filter(member => firsts[member] is none)
+      add_to_group(edit firsts, batch, first)
+      found = @take_neighbors(batch.map(member => points[member]), radius, edit unreached)
+
+      // One member at a time empties the pool soonest. But once members stop finding anything, ever
+      // larger batches are ruled out together, however much is just beyond their reach.
+      batch_size = if found.is_empty() { 2 * count } else { 1 }
+      reached.extend(found)
     }
   }
 
   firsts.map(first => first else panic("each measurement is reached, if only from itself"))
 }
 
-// Takes the points that are near any point that stands for a pose. Those are both signs of each
-// equivalent's quaternion, or for a round object, the directions that its axis could be pointing
-// in.
-fn Symmetry.take_neighbors(
-  self,
-  pose: Rotation,
-  radius: F64,
-  edit pool: Pool,
-  edit taken: List<Int>,
-) {
+fn add_to_group(edit firsts: [Int?], members: [Int], first: Int) {
+  proved require every member in members { 0 <= member < firsts.size }
+
+  claim every at in 0..firsts.size {
+    firsts[at] == if members.has(at) { first } else { (old firsts)[at] }
+  }
+
+  spec unlabeled = (old firsts).count(label => label is none)
+  claim if members.is_empty() { identical(firsts, old firsts) }
+  claim if members.size > 0 and (old firsts)[members[0]] is none {
+    firsts.count(label => label is none) < unlabeled
+  }
+
+  for done, member in members {
+    invariant every at in 0..firsts.size {
+      firsts[at] == if members[..done].has(at) { first } else { (old firsts)[at] }
+    }
+
+    invariant if done > 0 and (old firsts)[members[0]] is none {
+      firsts.count(label => label is none) < unlabeled
+    }
+
+    firsts[member] = first
+  }
+}
+
+// Takes the points that are near any point that stands for one of the poses. Those are both signs
+// of each equivalent's quaternion, or for a round object, the directions that its axis could be
+// pointing in.
+fn Symmetry.take_neighbors(self, poses: [Point], radius: F64, edit pool: Pool) -> List<Int> {
+  proved require every pose in poses { is_pose(pose) }
+
   claim identical(pool.points, old pool.points)
   claim every id: Int {
-    pool.has(id) == ((old pool).has(id) and not @is_step(pose, pool.points[id], radius))
+    pool.has(id)
+      == ((old pool).has(id) and not any pose in poses { @is_step(pose, pool.points[id], radius) })
   }
 
-  claim every id: Int {
-    taken.has(id) == ((old taken).has(id) or ((old pool).has(id) and not pool.has(id)))
-  }
+  claim every id: Int { result.has(id) == ((old pool).has(id) and not pool.has(id)) }
 
+  var taken = List<Int>()
   match @kind {
     :finite(turns) => for at, turn in turns {
       invariant every id: Int {
         pool.has(id)
-          == ((old pool).has(id) and not is_step_by(turns[..at], pose, pool.points[id], radius))
+          == ((old pool).has(id)
+            and not any pose in poses { is_step_by(turns[..at], pose, pool.points[id], radius) })
       }
 
-      point = rotation.point(pose.times(turn))
-      pool.take_near(point, radius, edit taken)
-      pool.take_near(-point, radius, edit taken)
+      centers = poses.map(pose => rotation.turned(pose, turn))
+      pool.take_near(centers, radius, edit taken)
+      pool.take_near(centers.map(center => -center), radius, edit taken)
     }
     :round(axis) => {
-      point = Vec4.of(axis.in_pose(pose), 0.0)
-      pool.take_near(point, radius, edit taken)
-      if axis.ends is :alike { pool.take_near(-point, radius, edit taken) }
+      pool.take_near(poses, radius, edit taken)
+      if axis.ends is :alike { pool.take_near(poses.map(pose => -pose), radius, edit taken) }
     }
   }
+
+  taken
 }
 
 // Lists the positions that have each label.
@@ -165,7 +184,7 @@ fn gather(labels: [Int]) -> List<List<Int>> {
 // Any of an orientation's points would do. Keeping the standard ones puts them all in one small
 // region, so that a search from most of the others ends at once.
 fn Symmetry.point(self, orientation: Rotation) -> Point {
-  claim reach.is_in_range(result)
+  claim is_pose(result)
 
   match @kind {
     :finite(_) => {
@@ -177,7 +196,7 @@ fn Symmetry.point(self, orientation: Rotation) -> Point {
 }
 
 fn Symmetry.points(self, measurements: [Rotation]) -> List<Point> {
-  claim result.size == measurements.size and every point in result { reach.is_in_range(point) }
+  claim result.size == measurements.size and every point in result { is_pose(point) }
 
   measurements.map(measured => @point(measured))
 }

@@ -10,6 +10,7 @@ part average, group_rules, groups
 import math { pi }
 import random
 import vectors { Vec4, vec3, vec4 }
+import ./inner/algebra
 import ./inner/closure
 import ./inner/finite
 import ./inner/pool { Pool }

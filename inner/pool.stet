@@ -1,9 +1,10 @@
-// A pool of points in four dimensions, from which all those near a place can be taken out at once.
+// A pool of points in four dimensions, from which all those near some places can be taken at once.
 //
 // It's a k-d tree that skips branches once they're empty. So a dense cluster is read about once,
-// where listing each point's neighbors would read it once for every point in it.
+// where listing each point's neighbors would read it once for every point in it. Places are
+// searched together too, so a cluster that's just out of their reach isn't read once for each.
 
-import ./reach { Bounds, is_beyond, is_close, is_in_range, is_inside }
+import ./reach { Bounds, bounds_of, is_beyond, is_close, is_in_range, is_inside }
 import ./rotation { Point, rounding }
 
 const leaf_size = 16
@@ -26,20 +27,34 @@ pub fn Pool.new(points: [Point]) -> Pool {
   Pool { root: build(edit entries, proof_only(points)), points: proof_only(points) }
 }
 
-// Removes the points that are within `radius` of `center`, and adds their ids to `taken`.
-pub fn Pool.take_near(edit self, center: Point, radius: F64, edit taken: List<Int>) {
-  proved require is_in_range(center)
+// Removes the points that are within `radius` of any center, and adds their ids to `taken`, with
+// neighbors mostly side by side. It's fastest when the centers are in such an order too.
+pub fn Pool.take_near(edit self, centers: [Point], radius: F64, edit taken: List<Int>) {
+  proved require every center in centers { is_in_range(center) }
 
   claim identical(@points, old @points)
   claim every id: Int {
-    @has(id) == ((old self).has(id) and not is_close(@points[id], center, radius))
+    @has(id) == ((old self).has(id) and not is_near_any(@points[id], centers, radius))
   }
 
   claim every id: Int {
     taken.has(id) == ((old taken).has(id) or ((old self).has(id) and not @has(id)))
   }
 
-  take_from(edit @root, center, radius, edit taken, @points)
+  decreases centers.size
+
+  if centers.size == 1 {
+    take_from(edit @root, centers[0], radius, edit taken, @points)
+  } else if centers.size > 1
+      and may_reach(@root, bounds_of(centers, center => center), radius, @points) {
+    // allow(deep-input): each call has half of the centers.
+    @take_near(centers[..centers.size / 2], radius, edit taken)
+    @take_near(centers[centers.size / 2..], radius, edit taken)
+  }
+}
+
+pub spec fn is_near_any(point: Point, centers: [Point], radius: F64) -> Bool {
+  any center in centers { is_close(point, center, radius) }
 }
 
 // Whether a point is still in the pool.
@@ -54,7 +69,7 @@ fn build(edit entries: [Entry], points: ProofOnly<List<Point>>) -> Node {
   decreases entries.size
 
   if entries.is_empty() { return :empty }
-  bounds = bounds_of(entries)
+  bounds = bounds_of(entries, entry => entry.point)
   Bounds { low, high } = bounds
   if entries.size <= leaf_size or (high - low).max_abs_component() <= rounding {
     return :leaf(bounds, copy entries)
@@ -68,24 +83,6 @@ fn build(edit entries: [Entry], points: ProofOnly<List<Point>>) -> Node {
   // `rounding`. So for points of length 1, the depth is under 170.
   left = build(edit entries[..split], points)
   :fork(bounds, left, build(edit entries[split..], points))
-}
-
-fn bounds_of(entries: [Entry]) -> Bounds {
-  require entries.size >= 1
-  proved require every entry in entries { is_in_range(entry.point) }
-
-  claim is_in_range(result.low) and is_in_range(result.high)
-  claim every entry in entries { is_inside(entry.point, result) }
-
-  var low = entries[0].point, high = low
-  for at, entry in entries {
-    invariant is_in_range(low) and is_in_range(high)
-    invariant every earlier in entries[..at] { is_inside(earlier.point, Bounds { low, high }) }
-
-    (low, high) = (low.min(entry.point), high.max(entry.point))
-  }
-
-  Bounds { low, high }
 }
 
 // Moves the entries that are below `middle` to the front, and returns how many there are.
@@ -103,6 +100,29 @@ fn partition(edit entries: [Entry], axis: Int, middle: F64) -> Int {
   }
 
   count
+}
+
+// Whether any of a node's points is within `radius` of the box that holds some centers.
+fn may_reach(node: Node, centers: Bounds, radius: F64, points: ProofOnly<List<Point>>) -> Bool {
+  proved require is_valid(node, points) and is_in_range(centers.low) and is_in_range(centers.high)
+
+  claim every id: Int {
+    every center: Point {
+      if not result and holds(node, id) and is_inside(center, centers) {
+        not is_close(points[id], center, radius)
+      }
+    }
+  }
+
+  match node {
+    :empty => false
+
+    // allow(deep-input): this goes no deeper than `build` did.
+    :fork(bounds, left, right) => not is_beyond(bounds, centers, radius)
+      and (may_reach(left, centers, radius, points) or may_reach(right, centers, radius, points))
+    :leaf(bounds, entries) => not is_beyond(bounds, centers, radius)
+      and not entries.all(entry => is_beyond(Bounds.at(entry.point), centers, radius))
+  }
 }
 
 fn take_from(
@@ -126,7 +146,7 @@ fn take_from(
   match edit node {
     :empty => {}
     :fork(bounds, left, right) => {
-      if is_beyond(bounds, center, radius) { return }
+      if is_beyond(bounds, Bounds.at(center), radius) { return }
 
       // allow(deep-input): this goes no deeper than `build` did.
       take_from(edit left, center, radius, edit taken, points)
@@ -134,7 +154,7 @@ fn take_from(
       if left is :empty and right is :empty { node = :empty }
     }
     :leaf(bounds, entries) => {
-      if is_beyond(bounds, center, radius) { return }
+      if is_beyond(bounds, Bounds.at(center), radius) { return }
 
       for at, entry in entries {
         invariant every id: Int {

@@ -1,5 +1,6 @@
-// Says whether a point is within a radius of a place, and whether a box has no such point.
+// Says whether two points are within a radius, and whether two boxes have no such pair.
 
+import vectors { vec4 }
 import ./rotation { Point }
 
 pub data Bounds { low: Point, high: Point }
@@ -8,24 +9,60 @@ pub fn is_close(point: Point, center: Point, radius: F64) -> Bool {
   (point - center).length_squared() <= radius * radius
 }
 
-// Whether the whole box is out of reach. The margin is far more than the rounding errors.
-pub fn is_beyond(bounds: Bounds, center: Point, radius: F64) -> Bool {
-  proved require is_in_range(bounds.low) and is_in_range(bounds.high) and is_in_range(center)
+// The box that holds one point and no other.
+pub fn Bounds.at(point: Point) -> Bounds { Bounds { low: point, high: point } }
 
-  claim every point: Point {
-    if result and is_inside(point, bounds) { not is_close(point, center, radius) }
+// Returns the smallest box that holds the point of each item.
+pub fn bounds_of<T>(items: [T], point_of: pure fn(T) -> Point) -> Bounds {
+  require items.size >= 1
+  proved require every item in items { is_in_range(point_of(item)) }
+
+  claim is_in_range(result.low) and is_in_range(result.high)
+  claim every item in items { is_inside(point_of(item), result) }
+
+  var low = point_of(items[0]), high = low
+  for at, item in items {
+    invariant is_in_range(low) and is_in_range(high)
+    invariant every earlier in items[..at] { is_inside(point_of(earlier), Bounds { low, high }) }
+
+    (low, high) = (low.min(point_of(item)), high.max(point_of(item)))
   }
 
-  nearest = center.max(bounds.low).min(bounds.high)
-  least = (nearest - center).length_squared() * 0.999999 - 1e-24
+  Bounds { low, high }
+}
+
+// Whether the whole box is out of reach of all the centers. The margin only covers rounding errors,
+// since a cluster that lies within it has to be read again for every center.
+pub fn is_beyond(bounds: Bounds, centers: Bounds, radius: F64) -> Bool {
+  proved require is_in_range(bounds.low) and is_in_range(bounds.high)
+  proved require is_in_range(centers.low) and is_in_range(centers.high)
+
+  claim every point: Point {
+    every center: Point {
+      if result and is_inside(point, bounds) and is_inside(center, centers) {
+        not is_close(point, center, radius)
+      }
+    }
+  }
+
+  gap = (bounds.low - centers.high).max(-(bounds.high - centers.low)).max(vec4(0.0, 0.0, 0.0, 0.0))
+  least = gap.length_squared() * (1.0 - 1e-14) - 1e-28
   prove every point: Point {
-    if is_inside(point, bounds) { least <= (point - center).length_squared() }
+    every center: Point {
+      if is_inside(point, bounds) and is_inside(center, centers) {
+        least <= (point - center).length_squared()
+      }
+    }
   } by {
-    square_is_no_larger(center.x, nearest.x, point.x)
-    square_is_no_larger(center.y, nearest.y, point.y)
-    square_is_no_larger(center.z, nearest.z, point.z)
-    square_is_no_larger(center.w, nearest.w, point.w)
-    sum_is_no_larger(nearest - center, point - center)
+    gap_is_no_larger(bounds.low.x, point.x, bounds.high.x, centers.low.x, center.x, centers.high.x)
+    square_is_no_larger(gap.x, point.x - center.x)
+    gap_is_no_larger(bounds.low.y, point.y, bounds.high.y, centers.low.y, center.y, centers.high.y)
+    square_is_no_larger(gap.y, point.y - center.y)
+    gap_is_no_larger(bounds.low.z, point.z, bounds.high.z, centers.low.z, center.z, centers.high.z)
+    square_is_no_larger(gap.z, point.z - center.z)
+    gap_is_no_larger(bounds.low.w, point.w, bounds.high.w, centers.low.w, center.w, centers.high.w)
+    square_is_no_larger(gap.w, point.w - center.w)
+    sum_is_no_larger(gap, point - center)
   }
 
   least > radius * radius
@@ -47,12 +84,21 @@ pub spec fn is_in_range(point: Point) -> Bool {
     and point.w.abs() <= 100.0
 }
 
-proof fn square_is_no_larger(center: F64, near: F64, far: F64) {
-  require center.abs() <= 100.0, far.abs() <= 100.0, center <= near <= far or far <= near <= center
+proof fn gap_is_no_larger(low: F64, point: F64, high: F64, from: F64, center: F64, to: F64) {
+  require -100.0 <= low <= point <= high <= 100.0, -100.0 <= from <= center <= to <= 100.0
 
-  claim (near - center) * (near - center) <= (far - center) * (far - center) * 1.0000001 + 1e-26
+  claim 0.0 <= max(max(low - to, -(high - from)), 0.0) <= (point - center).abs() <= 201.0
 
-  prove (near - center).abs() <= (far - center).abs()
+  prove low - to <= point - to
+  prove point - to <= point - center
+  prove point - center <= point - from
+  prove point - from <= high - from
+}
+
+proof fn square_is_no_larger(near: F64, far: F64) {
+  require 0.0 <= near <= far.abs() <= 201.0
+
+  claim near * near <= far * far * (1.0 + 2e-15) + 1e-30
 }
 
 proof fn sum_is_no_larger(near: Point, far: Point) {
@@ -62,10 +108,10 @@ proof fn sum_is_no_larger(near: Point, far: Point) {
       and gap.z.abs() <= 201.0
       and gap.w.abs() <= 201.0
   )
-  require near.x * near.x <= far.x * far.x * 1.0000001 + 1e-26
-  require near.y * near.y <= far.y * far.y * 1.0000001 + 1e-26
-  require near.z * near.z <= far.z * far.z * 1.0000001 + 1e-26
-  require near.w * near.w <= far.w * far.w * 1.0000001 + 1e-26
+  require near.x * near.x <= far.x * far.x * (1.0 + 2e-15) + 1e-30
+  require near.y * near.y <= far.y * far.y * (1.0 + 2e-15) + 1e-30
+  require near.z * near.z <= far.z * far.z * (1.0 + 2e-15) + 1e-30
+  require near.w * near.w <= far.w * far.w * (1.0 + 2e-15) + 1e-30
 
-  claim near.length_squared() * 0.999999 - 1e-24 <= far.length_squared()
+  claim near.length_squared() * (1.0 - 1e-14) - 1e-28 <= far.length_squared()
 }

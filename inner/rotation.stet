@@ -174,6 +174,15 @@ pub fn point(rotation: Rotation) -> Point {
   vec4(x, y, z, w)
 }
 
+// Returns the point of a pose's equivalent. The sign of its quaternion is carried over, so points
+// that were close together stay so.
+pub fn turned(pose: Point, turn: Rotation) -> Point {
+  claim identical(result, product(pose, point(turn)))
+
+  [x, y, z, w] = Quat { parts: [pose.x, pose.y, pose.z, pose.w] }.times(turn.unit).parts
+  vec4(x, y, z, w)
+}
+
 // Whether `a` is the smaller turn. A tie goes to the larger x, then y, then z. Rounding never
 // breaks a tie, or two copies of a rotation that were computed differently would rank differently.
 pub fn is_before(a: Rotation, b: Rotation) -> Bool {

@@ -16,7 +16,7 @@ pub data Axis { direction: Direction, ends: Ends }
 
 // Returns the direction that the axis points in, in the world's axes.
 pub fn Axis.in_pose(self, pose: Rotation) -> Vector {
-  claim result.x.abs() <= 100.0 and result.y.abs() <= 100.0 and result.z.abs() <= 100.0
+  claim result.x.abs() <= 20.0 and result.y.abs() <= 20.0 and result.z.abs() <= 20.0
 
   prove @direction.x.abs() <= 1.01 and @direction.y.abs() <= 1.01 and @direction.z.abs() <= 1.01
   prove algebra.is_small(rotation.point(pose))
