@@ -95,7 +95,7 @@ pub fn products_of(generators: [Rotation], max_size: Size, tolerance: F64) -> Li
   }
 
   proof rotation.products_return()
-  var found: List<Rotation> = [Rotation.identity()], done: Size = 0
+  var found: List<Rotation> = [Rotation.identity()], done: Size = 0, hints = Hints()
   while done < found.size {
     // No generator leads out of the list from the rotations that are done.
     invariant if tolerance >= rounding {
@@ -112,7 +112,7 @@ pub fn products_of(generators: [Rotation], max_size: Size, tolerance: F64) -> Li
       }
 
       product = found[done].times(generator)
-      if has_near(found, product, tolerance) { continue }
+      if find_listed(found, product, tolerance, edit hints) is not none { continue }
       found.push(product)
       if found.size > max_size { return found }
     }
@@ -135,7 +135,7 @@ fn made_exact(rough: [Rotation], generators: [Rotation], tolerance: F64) -> List
 
   proof rotation.products_return()
   exact = fit.tilt_to_match(try ideal.exact_rotations(rough), generators).sorted_by(sort_key)
-  var found: List<Rotation> = [Rotation.identity()], done: Size = 0
+  var found: List<Rotation> = [Rotation.identity()], done: Size = 0, hints = Hints()
   while done < found.size {
     invariant are_near_products(found, generators, tolerance) and has_no_repeats(found, tolerance)
     invariant every at in 0..done { lists_products(found, found[at], generators, tolerance) }
@@ -147,8 +147,8 @@ fn made_exact(rough: [Rotation], generators: [Rotation], tolerance: F64) -> List
 
       product = found[done].times(generator)
       turn = try find_near(exact, product, tolerance)
-      if found.first_where(listed => is_near(listed, turn, tolerance)) is some(listed) {
-        if not is_near(listed, product, tolerance) { return none }
+      if find_listed(found, turn, tolerance, edit hints) is some(at) {
+        if not is_near(found[at], product, tolerance) { return none }
       } else {
         if found.size == rough.size { return none }
         found.push(turn)
@@ -211,6 +211,31 @@ fn find_near(sorted: [Rotation], wanted: Rotation, tolerance: F64) -> Rotation? 
   lowest = sort_key(wanted) - tolerance
   start = sorted.partition_point(turn => sort_key(turn) < lowest)
   try sorted[start..].first_where(turn => is_near(turn, wanted, tolerance))
+}
+
+// For each cell of a fine grid, the position where a quaternion in that cell was last found.
+type Hints = Map<[u64; 4], Int>
+
+// Returns the position of a rotation that's near `wanted`. Many generators make each rotation many
+// times, and the hints save searching the list again.
+fn find_listed(listed: [Rotation], wanted: Rotation, tolerance: F64, edit hints: Hints) -> Int? {
+  claim if result is some(at) {
+    0 <= at < listed.size and is_near(listed[at], wanted, tolerance)
+  } else {
+    not lists(listed, wanted, tolerance)
+  }
+
+  steps = (point(wanted) * (2.0 / tolerance)).map(part => part.round())
+  cell = [steps.x.bits(), steps.y.bits(), steps.z.bits(), steps.w.bits()]
+  if hints.get(cell) is some(at)
+      and listed.get(at) is some(hinted)
+      and is_near(hinted, wanted, tolerance) {
+    return at
+  }
+
+  at = try listed.find_where(turn => is_near(turn, wanted, tolerance))
+  hints[cell] = at
+  at
 }
 
 fn has_near(rotations: [Rotation], wanted: Rotation, tolerance: F64) -> Bool {
