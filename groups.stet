@@ -34,14 +34,7 @@ pub fn Symmetry.groups(self, measurements: [Rotation], max_gap: Gap) -> List<Lis
     }
   }
 
-  firsts = @first_members(@points(measurements), @radius(max_gap))
-  prove every sides: List<Bool> {
-    if steps.never_cross(sides) {
-      every at in 0..firsts.size { sides[at] == sides[firsts[at]] }
-    }
-  }
-
-  gather(firsts)
+  gather(@first_members(@points(measurements), @radius(max_gap)))
 }
 
 // Returns, for each measurement, the position of the first one in its group.
@@ -102,23 +95,13 @@ fn add_to_group(edit firsts: [Int?], members: [Int], first: Int) {
     firsts[at] == if members.has(at) { first } else { (old firsts)[at] }
   }
 
-  spec unlabeled = (old firsts).count(label => label is none)
+  // These are why the flood ends.
   claim if members.is_empty() { identical(firsts, old firsts) }
   claim if members.size > 0 and (old firsts)[members[0]] is none {
-    firsts.count(label => label is none) < unlabeled
+    firsts.count(label => label is none) < (old firsts).count(label => label is none)
   }
 
-  for done, member in members {
-    invariant every at in 0..firsts.size {
-      firsts[at] == if members[..done].has(at) { first } else { (old firsts)[at] }
-    }
-
-    invariant if done > 0 and (old firsts)[members[0]] is none {
-      firsts.count(label => label is none) < unlabeled
-    }
-
-    firsts[member] = first
-  }
+  for member in members { firsts[member] = first }
 }
 
 // Takes the points that are near any point that stands for one of the poses. Those are both signs

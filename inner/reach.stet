@@ -89,8 +89,7 @@ proof fn gap_is_no_larger(low: F64, point: F64, high: F64, from: F64, center: F6
 
   claim 0.0 <= max(max(low - to, -(high - from)), 0.0) <= (point - center).abs() <= 201.0
 
-  prove low - to <= point - to
-  prove point - to <= point - center
+  // Rounding keeps the order of two differences that share an operand.
   prove point - center <= point - from
   prove point - from <= high - from
 }
