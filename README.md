@@ -52,6 +52,8 @@ Rounded generators give an exact symmetry, which is within the tolerance of each
 
 Several steps of a finer symmetry, such as 113/710 of a turn, need more places: their products have to close to within the tolerance. At six places that turn can't be told from 1 radian, which never closes.
 
+Give a fine gear's step all the places that you have, since a small turn's errors add up. With 1,000 sides and six places, poses that really look the same can be 0.0005 radians apart, and past about 1,200 sides the count can be off by one. Raise the limits only as far as you need, since more angles then pass for a symmetry: 1.5% by default, but 10% with the limits above.
+
 | Call | What it returns |
 |-|-|
 | `rotations()` | Each of the symmetry's rotations once, or none if it's round. |
@@ -62,10 +64,10 @@ Several steps of a finer symmetry, such as 113/710 of a turn, need more places: 
 | `groups(poses, max_gap)` | Lists of positions in `poses`. Two share a group when a chain of poses joins them with no step over `max_gap`, so a group can be wider than that. |
 
 - **Compare poses with `distance`, and not by their standards.** Cubes at 44° and 46° are close, but their standards are 44° and -44°. Any choice of representatives has such a seam. A cone's is at upside down, and near there its standard magnifies rounding errors.
-- **Look at an average's `spread`.** The average is the true best when every pose is within 15° of the first for a cube, 30° for a round object, or in general a sixth of the symmetry's smallest turn. Otherwise it's the best that a search from 64 starts finds. On poses that were wholly random, that missed the best in up to a sixth of trials, with a spread that was at most 1.3% too large.
+- **Look at an average's `spread`.** The average is the true best when every pose is within 15° of the first for a cube, 30° for a round object, or in general a sixth of the symmetry's smallest turn. Otherwise it's the best that a search from 64 starts finds. On poses that were wholly random, that missed the best in up to a sixth of trials, with a spread that was up to about 2% too large, and sometimes far from the best orientation.
 
 ## Speed
-For a million cubes on one core, distances take 0.1 s and groups take 1 to 2 s. An average takes under a second if the poses are close together, and about 30 s if they're wholly random. A symmetry of 10,000 rotations is completed in 0.1 s, and one of 100,000 in 8 s. bench/main.stet measures these.
+For a million cubes on one core, distances take 0.1 s and groups take 1 to 2 s, or up to about 15 s if dense clusters only just miss each other. An average takes under a second if the poses are close together, and about 30 s if they're wholly random. A symmetry of 10,000 rotations is completed in 0.1 s, and one of 100,000 in 8 s. bench/main.stet and the scripts in test/ measure these.
 
 ## What's proved, and what's tested
 The proofs cover calls that return. They stop at sines and arc tangents, so they're about quaternions, and turning those into angles is only tested.
@@ -81,13 +83,13 @@ The proofs cover calls that return. They stop at sines and arc tangents, so they
 - No index is out of range, and no integer overflows. The package has five `panic` calls of its own, for what should never happen.
 
 ### Checked on every call, with a proof that the check is enough
-- A completed symmetry is within the size limit, starts with the identity, and lists no rotation twice. It has every generator, and every listed rotation times a generator. It has nothing else: each of its other rotations is an earlier one times a generator. All of that is to within the tolerance, and a list that fails it is never returned.
+- A completed symmetry is within the size limit, starts with the identity, and lists no rotation twice. It has every generator, and every listed rotation times a generator. It has nothing else: each of its other rotations is an earlier one times a generator. All of that is to within the tolerance, and a list that fails it is never returned. Rounded generators can be that near to several symmetries, and picking the one that was meant is only tested.
 - A `Rotation` always holds a quaternion of length 1, to within rounding, and so never a NaN.
 
 ### Only tested
 These are tested against known answers and plain versions, on ten solids, fine gears, cones and rods:
 - Each solid has its known size, such as a cube's 24, and its list is exact to within 1e-13.
-- Generators with six decimal places are accepted as described above, as quaternions, as matrices, and with the worst error that six places allow. Generators that don't close are refused.
+- Generators with six decimal places are accepted as described above, as quaternions, as matrices, and with the worst error that six places allow. Gears keep their size at other limits too. Generators that don't close are refused, unless they pass for rounded ones.
 - Distances, least turns and standards are right to within 1e-12 radians, and are the same for equivalent poses, even at ties.
 - Groups match trying every pair with `distance`, even at the edge of `max_gap`, and their order is as NOTES.md says.
 - Averages have the least spread, including for poses just inside the limit where that's promised. Equivalent poses change neither an average nor a group.
