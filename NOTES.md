@@ -1,25 +1,28 @@
 # Notes
 
 ## Open questions about the spec
-- **What is the size limit?** The spec gives no number. It's 1,000 rotations, and a caller can change it. It's never more than 1 / tolerance, since finer steps can't be told from errors.
-- **Do rounded generators close?** A generator read from a file is never exact. They close if their products do, to within a tolerance (0.00001 radians, which a caller can change). They also close if each is that near an exact symmetry which has few sides, or which was given by its smallest turn. The symmetry is then made exact. Accepting every rounded symmetry of up to 1,000 rotations would let in most angles, including 1 radian.
-- **Is it all right that some generators which don't close pass for rounded ones?** The spec says that they're refused. About 1.5% of arbitrary angles are accepted, but nine in ten of those from 0.36° to 0.5°: an exact 0.37° gives 973 rotations, though it makes 36,000. It's 10% of all angles with `max_size` 5,000 and `tolerance` 1e-4, and 25% at 1e-3. The alternative is to refuse rounded generators unless the caller asks for them, or gives the size that's expected.
-- **Should a step that's too rough to count be refused?** Past about 1,200 sides, six places can be nearer to 1/(n+1) of a turn than to 1/n, and the nearer is taken without a warning. That needs a raised `max_size`, or fewer places. Refusing these would also refuse steps that are right, such as 1/1,440.
-- **What is a group?** Here, two orientations are in one group when a chain of short steps joins them (single linkage). That doesn't depend on the order of the measurements, but a group can be wider than one step.
-- **What is an average?** Here, it's the orientation with the least sum of squared distances to the measurements. For scattered poses it's the best that a search finds, with no sign that it may have missed. Two poses of a 36-tooth gear can give one that's 6° from their midpoint, and cones that are half up and half down stop 6° short. The spreads are almost the same. The alternative is to say whether an average is certain.
-- **Should `rotate` refuse a NaN?** It doesn't check its vector, so a NaN in it comes out as a NaN, and a part near 1e308 can come out infinite. Refusing would make every call of it one that can fail.
+None.
 
 ## Rules that must always hold
-1. Replacing an orientation with an equivalent one changes no distance beyond rounding. Nor does it change a standard representative, a least turn, an average or a group, except where rounding decides a borderline case.
+1. Replacing an orientation with an equivalent one changes no distance beyond rounding. Nor does it change a standard representative, a least turn, an average (weighted or not), a group or a cluster, except where rounding decides a borderline case.
 2. The completed symmetry has every rotation that the generators make and no other, and lists each once, so a cube has exactly twenty-four.
-3. Generators that don't close within the size limit are refused, and those that do are accepted. Rounded ones close as described above.
+3. Generators that don't close within the size limit are refused, and those that do are accepted. Rounded ones close as described below.
 4. The least turn really makes one pose look like the other, and no smaller turn does.
 5. A standard representative looks the same as the orientation that it stands for.
 6. Every measurement is in exactly one group, and two that are close are never in different groups.
-7. A bad number, such as a NaN or a mirror's matrix, is refused where it comes in, and never turns into a rotation or a symmetry.
+7. A bad number, such as a NaN or a mirror's matrix, is refused where it comes in, and never turns into any answer. The one exception is the vector that's given to `rotate`.
+8. Every measurement is in exactly one cluster or is a stray, and no member is further than the radius from its center, beyond rounding.
+9. No measurement with weight is left a stray if the strays within the radius of it weigh enough for a cluster.
 
 ## Other rules that a user would notice
-- Rounding means 1e-12. Turns whose angles are that close tie, and a step that's over `max_gap` by only a few times that still joins a group. For cones that are nearly opposite, that grows to about 0.000003.
+- The size limit is 1,000 rotations, and a caller can change it. It's never more than 1 / tolerance, since finer steps can't be told from errors.
+- Rounded generators close if their products do, to within the tolerance. They also close if each is that near an exact symmetry which has few sides, or which was given by its smallest turn. The symmetry is then made exact.
+- So some generators that don't close pass for rounded ones: about 1.5% of arbitrary angles, and nine in ten of those from 0.36° to 0.5°. A caller with exact generators can refuse those with a tolerance of 1e-12.
+- A step that's too rough to count isn't refused. Past about 1,200 sides, six places can be nearer to 1/(n+1) of a turn than to 1/n, and the nearer is taken without a warning.
+- Two orientations are in one group when a chain of short steps joins them, so a group can be wider than one step.
+- An average has the least sum of squared distances to the measurements, with each square times its weight if there are weights. For scattered poses it's the best that a search finds, with no sign that it may have missed.
+- `rotate` doesn't check its vector. A NaN in it comes out as a NaN, and a part near 1e308 can come out infinite.
+- Rounding means 1e-12. Turns whose angles are that close tie, and a step that's over `max_gap` by only a few times that still joins a group. The same goes for a cluster's radius. For cones that are nearly opposite, that grows to about 0.000003.
 - A symmetry that's finer than the default limit allows has more rounding: up to about 1e-15 times its size, for a pose that's midway between two equivalents.
 - Of least turns or standards that tie, the one whose quaternion has the largest x, then y, then z is chosen. So a cube at -45° about z has the standard +45°.
 - A quaternion is given with the sign that makes w positive, or for a half turn, the first of x, y and z that isn't zero.
@@ -31,4 +34,10 @@
 - An average is given as a standard representative. If several are equally good, one is returned, and it doesn't depend on the order of the poses.
 - The search for an average takes at most 200 steps from a start, so for poses with almost no center it can stop short of the exact one.
 - A group's members are in order, and groups are in the order of their first members.
-- A `max_gap` that's negative or NaN, a `max_size` under 1, or a `tolerance` outside 1e-12 to 0.01 is the caller's mistake, and panics. `Gap.of`, `MaxSize.of` and `Tolerance.of` check a number from outside.
+- Weights are refused, with a failure that the caller can handle, if one is negative, NaN or infinite, if their exact total overflows, or if there isn't one for each measurement. A weight of -0 is 0.
+- A measurement of weight 0 has no effect on an average, and with no weight above 0 there's none. Scaling all weights alike changes an average only by rounding.
+- A weighted average is the true best wherever the plain average of the measurements that have weight is. There, a weight of 3 acts as three copies.
+- Clusters are taken one at a time. The center is the earliest free measurement with weight that has the greatest free weight within the radius, and its cluster is all that's free within the radius, with weight or without. That stops when the greatest is under the minimum, and the rest are strays.
+- A total that's within a billionth of the greatest, or of the minimum, equals it. An infinite radius reaches everything, and no total reaches an infinite minimum.
+- Clusters are in the order found. Their members and the strays are in order of position.
+- A `max_gap`, `radius` or `min_weight` that's negative or NaN, a `max_size` under 1, or a `tolerance` outside 1e-12 to 0.01 is the caller's mistake, and panics. `Gap.of`, `MinWeight.of`, `MaxSize.of` and `Tolerance.of` check a number from outside.
