@@ -30,7 +30,7 @@ demo/main.stet is a longer example, which `stet build demo/main.stet -o tmp/demo
 ## Rotations
 Angles are in radians. An orientation is the `Rotation` that takes the object's own axes to the world's. If your data goes the other way, as crystallographers' orientation matrices usually do, call `inverse()` on it first.
 
-Make one with `Rotation.identity()`, `from_axis_angle`, `from_quaternion` or `from_matrix`. The last three fail with `InvalidInput` for a NaN, an infinity, a length of zero, or a matrix that mirrors or stretches. A rotation has `angle()`, `axis()`, `quaternion()`, `matrix()`, `inverse()`, `rotate(vector)`, `angle_to(other)` and `times(first)`.
+Make one with `Rotation.identity()`, `from_axis_angle`, `from_quaternion` or `from_matrix`. The last three fail with `InvalidInput` for a NaN, an infinity, a length of zero, or a matrix that mirrors or stretches. A rotation has `angle()`, `axis()`, `quaternion()`, `matrix()`, `inverse()`, `rotate(vector)`, `angle_to(other)` and `times(first)`. `rotate` doesn't check its vector, so a NaN in it comes out as a NaN.
 
 ## Symmetries
 A symmetry is given in the object's own axes, so `pose` and `pose.times(turn)` look the same for each of its turns.
@@ -53,6 +53,8 @@ Rounded generators give an exact symmetry, which is within the tolerance of each
 Several steps of a finer symmetry, such as 113/710 of a turn, need more places: their products have to close to within the tolerance. At six places that turn can't be told from 1 radian, which never closes.
 
 Give a fine gear's step all the places that you have, since a small turn's errors add up. With 1,000 sides and six places, poses that really look the same can be 0.0005 radians apart, and past about 1,200 sides the count can be off by one. Raise the limits only as far as you need, since more angles then pass for a symmetry: 1.5% by default, but 10% with the limits above.
+
+If your generators are exact, pass `Limits { tolerance: 1e-12 }`. That refuses near misses such as 1.3° and 0.37°, which the default takes for rounded steps of gears with 277 and 973 teeth.
 
 | Call | What it returns |
 |-|-|

@@ -89,6 +89,19 @@ test "exact generators close at the narrowest tolerance" (solid: Solid, seed: u3
   expect complete(generators, Limits { tolerance: 1e-12 }).size == solid.size
 }
 
+test "the narrowest tolerance refuses near misses that the default takes for rounded steps" {
+  (degrees, size) = each((1.3, 277), (0.37, 973))
+  generators = [turn(z_axis, degrees)]
+  expect complete(generators).size == size
+  expect complete(generators, Limits { tolerance: 1e-12 }) fails DoesNotClose { .. }
+}
+
+test "the narrowest tolerance still accepts a fine gear's exact step" {
+  sides = each(277, 973, 1000)
+  step = turn(each(z_axis, vec3(1.0, 2.0, 3.0)), 360.0 / F64(sides))
+  expect complete([step], Limits { tolerance: 1e-12 }).size == sides
+}
+
 test "two half turns with close axes make a fine gear" {
   step = pi / 500.0
   flips = [turn(x_axis, 180.0), turn(vec3(step.cos(), step.sin(), 0.0), 180.0)]
