@@ -1,4 +1,4 @@
-// Averages orientations, by finding the one with the least sum of squared distances to them.
+// Averages orientations, by finding the one with the least weighted sum of squared distances.
 
 part of orientations
 
@@ -7,9 +7,16 @@ const start_count = 64
 const sample_size = 256
 const max_steps = 200
 
-// `orientation` is a standard representative. `spread` is the root mean square of its distances to
-// the measurements, and a large one means that they have no clear center.
+// Round weights would put a sample's marks exactly between two measurements, where rounding would
+// choose. This moves them off. It's too small to change a pick when all weights are equal.
+const mark_offset = 0.618034 / F64(2 * sample_size)
+
+// `orientation` is a standard representative. `spread` is the weighted root mean square of its
+// distances to the measurements, and a large one means that they have no clear center.
 pub data Average { orientation: Rotation, spread: F64 }
+
+// In a list of these, the greatest weight is 1. So their sums neither overflow nor lose digits.
+type Weighted { pose: Rotation, weight: F64 }
 
 // Returns the average, or none if there are no measurements.
 //
@@ -18,9 +25,43 @@ pub data Average { orientation: Rotation, spread: F64 }
 pub fn Symmetry.average(self, measurements: [Rotation]) -> Average? {
   claim (result is none) == measurements.is_empty()
 
-  first = try measurements.first()
+  @average_of(measurements.map(pose => Weighted { pose, weight: 1.0 }))
+}
+
+// Like `average`, but with a weight for each measurement. One that weighs 0 has no effect, so the
+// result is none if no weight is above 0.
+pub fn Symmetry.weighted_average(self, measurements: [Rotation], weights: [F64]) -> Average?
+    fails InvalidWeights {
+  claim succeeds == are_weights(weights, measurements.size)
+  claim if succeeds { (result is none) == weights.all(weight => weight == 0.0) }
+
+  check_weights(weights, measurements.size)
+  @average_of(with_weights(measurements, weights))
+}
+
+// Leaves out the measurements that weigh nothing.
+fn with_weights(measurements: [Rotation], weights: [F64]) -> List<Weighted> {
+  proved require weights.size == measurements.size
+
+  claim result.is_empty() == not weights.any(weight => weight > 0.0)
+
+  greatest = weights.max() else return []
+  var weighted = List<Weighted>()
+  for at, weight in weights {
+    if weight > 0.0 {
+      weighted.push(Weighted { pose: measurements[at], weight: weight / greatest })
+    }
+  }
+
+  weighted
+}
+
+fn Symmetry.average_of(self, measurements: [Weighted]) -> Average? {
+  claim (result is none) == measurements.is_empty()
+
+  first = (try measurements.first()).pose
   reach = @single_center_reach()
-  is_tight = measurements.all(measured => @distance(first, measured) < reach)
+  is_tight = measurements.all(measured => @distance(first, measured.pose) < reach)
   start = if is_tight { first } else { @best_start(measurements) }
   center = @descend(start, measurements)
   Average { orientation: @standard(center), spread: @spread(center, measurements) }
@@ -36,7 +77,7 @@ fn Symmetry.single_center_reach(self) -> F64 {
 
 // Descends from starts that are spread over all orientations, and returns the best end. The starts
 // are always the same, so the order of the measurements can't decide which center is found.
-fn Symmetry.best_start(self, measurements: [Rotation]) -> Rotation {
+fn Symmetry.best_start(self, measurements: [Weighted]) -> Rotation {
   sample = @sample(measurements)
   var rng = random.new(0), best = Rotation.identity(), best_spread = F64.infinity()
   for _ in 0..start_count {
@@ -51,28 +92,42 @@ fn Symmetry.best_start(self, measurements: [Rotation]) -> Rotation {
   best
 }
 
-// Picks measurements at even steps along an order that depends only on how each one looks.
-fn Symmetry.sample(self, measurements: [Rotation]) -> List<Rotation> {
+// Lines the measurements up in an order that depends only on how each one looks, and picks those at
+// marks that are even steps of weight apart. A heavy one is picked many times.
+fn Symmetry.sample(self, measurements: [Weighted]) -> List<Weighted> {
   if measurements.size <= sample_size { return measurements }
 
-  // The weights are unrelated numbers, so that regular data doesn't tie.
+  // The factors are unrelated numbers, so that regular data doesn't tie.
   var ranked = measurements.map(measured => {
-    q = @standard(measured).quaternion()
+    q = @standard(measured.pose).quaternion()
     (q.w + 1.4142 * q.x + 2.7183 * q.y + 3.1416 * q.z, measured)
   })
 
   ranked.sort_by(((key, _)) => key)
-  List.filled_by(sample_size, at => ranked[(2 * at + 1) * ranked.size / (2 * sample_size)].1)
+  step = total_weight(measurements) / F64(sample_size)
+  var picked = List<Weighted>(), passed = 0.0
+  for (_, measured) in ranked {
+    passed += measured.weight
+    while picked.size < sample_size and (F64(picked.size) + 0.5) * step + mark_offset < passed {
+      picked.push(Weighted { pose: measured.pose, weight: 1.0 })
+    }
+  }
+
+  picked
 }
 
-// Moves by the mean of the least turns to the measurements until it's at rest. No step can raise
-// the sum of squares. Only a center that the measurements barely favor uses up `max_steps`.
-fn Symmetry.descend(self, start: Rotation, measurements: [Rotation]) -> Rotation {
+// Moves by the weighted mean of the least turns to the measurements until it's at rest. No step can
+// raise the sum of squares. Only a center that the measurements barely favor uses up `max_steps`.
+fn Symmetry.descend(self, start: Rotation, measurements: [Weighted]) -> Rotation {
+  whole = total_weight(measurements)
   var center = start
   for _ in 0..max_steps {
     var total = vec3(0.0, 0.0, 0.0)
-    for measured in measurements { total += rotation.to_vector(@least_turn(center, measured)) }
-    step = total / F64(measurements.size)
+    for measured in measurements {
+      total += rotation.to_vector(@least_turn(center, measured.pose)) * measured.weight
+    }
+
+    step = total / whole
     center = rotation.from_vector(step).times(center)
     if step.length() <= rounding { break }
   }
@@ -80,7 +135,14 @@ fn Symmetry.descend(self, start: Rotation, measurements: [Rotation]) -> Rotation
   center
 }
 
-fn Symmetry.spread(self, center: Rotation, measurements: [Rotation]) -> F64 {
-  total = math.sum_of(measurements, measured => @distance(center, measured).powi(2))
-  (total / F64(measurements.size)).sqrt()
+fn Symmetry.spread(self, center: Rotation, measurements: [Weighted]) -> F64 {
+  total = math.sum_of(
+    measurements,
+    measured => @distance(center, measured.pose).powi(2) * measured.weight,
+  )
+  (total / total_weight(measurements)).sqrt()
+}
+
+fn total_weight(measurements: [Weighted]) -> F64 {
+  math.sum_of(measurements, measured => measured.weight)
 }

@@ -5,7 +5,7 @@ pub module
 
 must only panic explicitly
 
-part average, group_rules, groups
+part average, group_rules, groups, weights
 
 import math { pi }
 import random
