@@ -68,6 +68,11 @@ pub fn is_beyond(bounds: Bounds, centers: Bounds, radius: F64) -> Bool {
   least > radius * radius
 }
 
+// Whether the whole box is within reach of a center, as it is if its farthest corner is.
+pub fn is_covered(bounds: Bounds, center: Point, radius: F64) -> Bool {
+  (center - bounds.low).max(bounds.high - center).length_squared() <= radius * radius
+}
+
 pub spec fn is_inside(point: Point, bounds: Bounds) -> Bool {
   Bounds { low, high } = bounds
   low.x <= point.x <= high.x

@@ -1,0 +1,30 @@
+import random
+import vectors { vec4 }
+
+// Coordinates come from a few values, so that there are ties and repeated points.
+fn any_point(edit rng: random.Rng) -> Point {
+  vec4(0.0, 0.0, 0.0, 0.0).map(_ => F64(rng.between(-2, 2)) / 4.0)
+}
+
+test "a tally weighs the same points as a list that's searched in full" (seed: u32, size: u8) {
+  var rng = random.new(seed)
+  points = List.filled_by(1 + 3 * Int(size), _ => any_point(edit rng))
+  weights = points.map(_ => F64(rng.below(1000)))
+  var tally = Tally.new(points, weights), left = List.filled_by(points.size, id => id)
+  for radius in [9.0, 0.0, 0.25, 0.3, 0.5, 0.0, 0.75, 1.0, 0.25, 9.0] {
+    var centers = List.filled_by(rng.below(6), _ => any_point(edit rng))
+    near = left.filter(id => centers.any(center => (points[id] - center).length() <= radius))
+    expect tally.weight_near(edit centers, radius) == near.sum(id => weights[id])
+
+    rng.shuffle(edit left)
+    for id in left.split_off(left.size * 3 / 4) { tally.remove(id) }
+  }
+}
+
+test "light points keep their weight when a heavy one is removed" {
+  points = List.filled_by(100, at => vec4(F64(at) / 100.0, 0.0, 0.0, 0.0))
+  var tally = Tally.new(points, List.filled_by(100, at => if at == 0 { 1e300 } else { 1.0 }))
+  tally.remove(0)
+  var centers: List<Point> = [points[0]]
+  expect tally.weight_near(edit centers, 2.0) == 99.0
+}
