@@ -5,18 +5,20 @@ pub module
 
 must only panic explicitly
 
-part average, group_rules, groups, weights
+part average, clusters, group_rules, groups, weights
 
 import math { pi }
 import random
 import vectors { Vec4, vec3, vec4 }
 import ./inner/algebra
+import ./inner/candidates { Candidates }
 import ./inner/closure
 import ./inner/finite
 import ./inner/pool { Pool }
 import ./inner/reach
 import ./inner/rotation { Point, rounding }
 import ./inner/round
+import ./inner/tally { Tally }
 
 pub type Rotation = rotation.Rotation
 pub type Quaternion = rotation.Quaternion

@@ -2,14 +2,14 @@
 
 part of orientations
 
-// `negative` and `not_finite` hold the position of the first bad weight.
-pub type InvalidWeights = wrong_count | not_finite(Int) | negative(Int) | total_overflows
+// `negative` and `infinite_or_nan` hold the position of the first bad weight.
+pub type InvalidWeights = wrong_count | infinite_or_nan(Int) | negative(Int) | total_overflows
 
 InvalidWeights is Shown {
   fn text(self) -> Text {
     match self {
       :wrong_count => "there isn't exactly one weight for each measurement"
-      :not_finite(at) => "weight {at} is infinite or NaN"
+      :infinite_or_nan(at) => "weight {at} is infinite or NaN"
       :negative(at) => "weight {at} is negative"
       :total_overflows => "the total of the weights overflows"
     }
@@ -21,7 +21,7 @@ fn check_weights(weights: [F64], count: Int) fails InvalidWeights {
 
   if weights.size != count { fail :wrong_count }
   for at, weight in weights {
-    if not weight.is_finite() { fail :not_finite(at) }
+    if not weight.is_finite() { fail :infinite_or_nan(at) }
     if weight < 0.0 { fail :negative(at) }
   }
 

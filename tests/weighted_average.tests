@@ -45,8 +45,8 @@ test "bad weights are refused" {
   cube = sample_of(:solid(:cube)).symmetry
   poses = [turn(z_axis, 1.0), turn(z_axis, 89.0)]
   expect cube.weighted_average(poses, [1.0, each(-1.0, -5e-324)]) fails :negative(1)
-  expect cube.weighted_average(poses, [1.0, F64.nan()]) fails :not_finite(1)
-  expect cube.weighted_average(poses, [F64.infinity(), 1.0]) fails :not_finite(0)
+  expect cube.weighted_average(poses, [1.0, F64.nan()]) fails :infinite_or_nan(1)
+  expect cube.weighted_average(poses, [F64.infinity(), 1.0]) fails :infinite_or_nan(0)
   expect cube.weighted_average(poses, [1e308, 1e308]) fails :total_overflows
   expect cube.weighted_average(poses, List.filled(each(0, 1, 3), 1.0)) fails :wrong_count
   expect cube.weighted_average([], [1.0]) fails :wrong_count
