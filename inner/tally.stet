@@ -3,10 +3,13 @@
 // It's a k-d tree in which each branch knows its weight, so a search only reads the points that are
 // around the edge of its reach. A Pool doesn't keep weights too, since that slows `groups` down.
 
+import vectors { vec4 }
 import ./reach { Bounds, bounds_of, is_beyond, is_close, is_covered, is_in_range }
 import ./rotation { Point }
 
-const leaf_size = 32
+// Vector instructions test a point so quickly that large leaves are faster than a deep tree.
+const leaf_size = 256
+const lanes = 8
 
 // An id is a position in the list that the tally was made from, and `places` has each one's
 // position along the tree's leaves.
@@ -17,8 +20,12 @@ type Node { bounds: Bounds, weight: F64, parts: Parts }
   claim is_in_range(@bounds.low) and is_in_range(@bounds.high)
 
 // A fork's number is how many points its left branch began with.
-type Parts = leaf(List<Entry>) | fork(Int, Node, Node)
+type Parts = leaf(List<Row>) | fork(Int, Node, Node)
 type Entry { point: Point, weight: F64, id: Int }
+
+// Points side by side, so that vector instructions can test them together. Spare lanes weigh 0.
+type Row { x: Lanes, y: Lanes, z: Lanes, w: Lanes, weight: Lanes }
+type Lanes = [F64; lanes]
 
 pub fn Tally.new(points: [Point], weights: [F64]) -> Tally {
   require points.size >= 1, weights.size == points.size
@@ -53,7 +60,7 @@ fn build(edit entries: [Entry]) -> Node {
 
   bounds = bounds_of(entries, entry => entry.point)
   parts = if entries.size <= leaf_size {
-    Parts.leaf(copy entries)
+    Parts.leaf(entries.chunks(lanes).map(chunk => row_of(chunk)))
   } else {
     axis = (bounds.high - bounds.low).dominant_axis()
     entries.sort_by(entry => entry.point.component(axis))
@@ -66,16 +73,29 @@ fn build(edit entries: [Entry]) -> Node {
   Node { bounds, weight: parts.weight(), parts }
 }
 
+fn row_of(entries: [Entry]) -> Row {
+  require entries.size <= lanes
+
+  zeros = [0.0; lanes]
+  var row = Row { x: zeros, y: zeros, z: zeros, w: zeros, weight: zeros }
+  for lane, Entry { point, weight, .. } in entries {
+    (row.x[lane], row.y[lane], row.z[lane], row.w[lane]) = (point.x, point.y, point.z, point.w)
+    row.weight[lane] = weight
+  }
+
+  row
+}
+
 fn Parts.weight(self) -> F64 {
   match self {
-    :leaf(entries) => entries.sum(entry => entry.weight)
+    :leaf(rows) => rows.sum(row => row.weight.sum())
     :fork(_, left, right) => left.weight + right.weight
   }
 }
 
 fn clear_weight(edit node: Node, place: Int) {
   match edit node.parts {
-    :leaf(entries) => entries[place].weight = 0.0
+    :leaf(rows) => rows[place / lanes].weight[place % lanes] = 0.0
 
     // allow(deep-input): this goes no deeper than `build` did.
     :fork(half, left, right) => if place < half {
@@ -107,13 +127,27 @@ fn weigh(node: Node, edit centers: [Point], radius: F64) -> F64 {
 
   if count == 0 { return 0.0 }
   match node.parts {
-    :leaf(entries) => entries.sum(entry => {
-      is_near = centers[..count].any(center => is_close(entry.point, center, radius))
-      if is_near { entry.weight } else { 0.0 }
-    })
+    :leaf(rows) => weigh_rows(rows, centers[..count], radius)
 
     // allow(deep-input): this goes no deeper than `build` did.
     :fork(_, left, right) =>
       weigh(left, edit centers[..count], radius) + weigh(right, edit centers[..count], radius)
   }
+}
+
+simd fn weigh_rows(rows: [Row], centers: [Point], radius: F64) -> F64 {
+  var totals = [0.0; lanes]
+  for row in rows {
+    var near = [0.0; lanes]
+    for center in centers {
+      for lane in 0..lanes {
+        point = vec4(row.x[lane], row.y[lane], row.z[lane], row.w[lane])
+        near[lane] = if is_close(point, center, radius) { row.weight[lane] } else { near[lane] }
+      }
+    }
+
+    for lane in 0..lanes { totals[lane] += near[lane] }
+  }
+
+  totals.sum()
 }

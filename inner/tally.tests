@@ -8,7 +8,7 @@ fn any_point(edit rng: random.Rng) -> Point {
 
 test "a tally weighs the same points as a list that's searched in full" (seed: u32, size: u8) {
   var rng = random.new(seed)
-  points = List.filled_by(1 + 3 * Int(size), _ => any_point(edit rng))
+  points = List.filled_by(1 + 6 * Int(size), _ => any_point(edit rng))
   weights = points.map(_ => F64(rng.below(1000)))
   var tally = Tally.new(points, weights), left = List.filled_by(points.size, id => id)
   for radius in [9.0, 0.0, 0.25, 0.3, 0.5, 0.0, 0.75, 1.0, 0.25, 9.0] {

@@ -76,7 +76,7 @@ test "clusters match the plain steps" (shape: Shape, seed: u32) {
 test "so do those of scans that fill several levels of the trees" {
   var rng = random.new(each(0..8))
   sample = sample_of(each(Shape.solid(:cube), Shape.solid(:lump), Shape.rod, Shape.cone))
-  scan = any_scan(sample, 300, edit rng)
+  scan = any_scan(sample, 600, edit rng)
   expect outline_of(clusters_of(sample.symmetry, scan)) == plain_clusters(sample.symmetry, scan)
 }
 
