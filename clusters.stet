@@ -19,6 +19,11 @@ pub fn Symmetry.clusters(
   radius: Gap,
   min_weight: MinWeight,
 ) -> Clustering {
+  spec steps = Steps { symmetry: self, points: @points(measurements), radius: @radius(radius) }
+
+  claim lists_each_once(result, measurements.size)
+  claim steps.go_to_first_center(result)
+
   @find_clusters(measurements, measurements.map(_ => 1.0), radius, min_weight)
 }
 
@@ -34,7 +39,11 @@ pub fn Symmetry.weighted_clusters(
   radius: Gap,
   min_weight: MinWeight,
 ) -> Clustering fails InvalidWeights {
+  spec steps = Steps { symmetry: self, points: @points(measurements), radius: @radius(radius) }
+
   claim succeeds == are_weights(weights, measurements.size)
+  claim if succeeds { lists_each_once(result, measurements.size) }
+  claim if succeeds { steps.go_to_first_center(result) }
 
   check_weights(weights, measurements.size)
   @find_clusters(measurements, weights, radius, min_weight)
@@ -47,34 +56,100 @@ fn Symmetry.find_clusters(
   radius: Gap,
   min_weight: MinWeight,
 ) -> Clustering {
+  spec steps = Steps { symmetry: self, points: @points(measurements), radius: @radius(radius) }
+
   proved require weights.size == measurements.size
 
-  if measurements.is_empty() { return Clustering { clusters: [], strays: [] } }
-  (points, chord) = (@points(measurements), @radius(radius))
+  claim lists_each_once(result, measurements.size)
+  claim steps.go_to_first_center(result)
+
+  (centers, owners) = @assign(@points(measurements), weights, @radius(radius), min_weight)
+  (members, strays) = gather_members(owners, centers.size)
+  clusters =
+    List.filled_by(centers.size, at => @cluster_of(centers[at], members[at], measurements, weights))
+  Clustering { clusters, strays }
+}
+
+// Returns the centers in the order found, and for each measurement, which of them took it.
+fn Symmetry.assign(
+  self,
+  points: [Point],
+  weights: [F64],
+  radius: F64,
+  min_weight: MinWeight,
+) -> (List<Int>, List<Int?>) {
+  spec steps = Steps { symmetry: self, points, radius }
+
+  proved require weights.size == points.size and every point in points { is_pose(point) }
+
+  claim steps.is_assigned(result.0, result.1)
+
+  var centers = List<Int>(), owners = List.filled<Int?>(points.size, none)
+  if points.is_empty() { return (centers, owners) }
   var free = Pool.new(points), candidates = Candidates.new(points, weights)
-  var clusters = List<Cluster>(), is_free = List.filled(points.size, true)
   loop {
-    center = candidates.best(min_weight, (at, tally) => @total(points[at], chord, tally)) else break
-    members = @take_neighbors([points[center]], chord, edit free).sorted()
-    if not members.has(center) { panic("a center is free, and within any radius of itself") }
-    for member in members {
-      candidates.remove(member)
-      is_free[member] = false
+    invariant identical(free.points, points) and steps.is_assigned(centers, owners)
+    invariant every id: Int {
+      free.has(id) == (0 <= id < owners.size and owners[id] is none)
     }
 
-    clusters.push(@cluster_of(center, members, measurements, weights))
+    decreases owners.count(owner => owner is none)
+
+    center = candidates.best(min_weight, (at, tally) => @total(point_at(points, at), radius, tally))
+      else break
+    members = @take_neighbors([point_at(points, center)], radius, edit free)
+    if members.is_empty() or not members.has(center) {
+      panic("a center is free, and within any radius of itself")
+    }
+
+    for member in members { candidates.remove(member) }
+    add_to_group(edit owners, members, centers.size)
+    centers.push(center)
   }
 
-  Clustering { clusters, strays: List.filled_by(points.size, at => at).filter(at => is_free[at]) }
+  (centers, owners)
+}
+
+fn point_at(points: [Point], at: Int) -> Point {
+  points.get(at) else panic("a candidate is a point")
+}
+
+// Lists the positions that each owner has, and those that have none.
+fn gather_members(owners: [Int?], count: Size) -> (List<List<Int>>, List<Int>) {
+  proved require every owner in owners {
+    if owner is some(rank) { 0 <= rank < count }
+  }
+
+  claim result.0.size == count and are_gathered(result.0, result.1, owners)
+  claim every list in result.0 {
+    every member in list { 0 <= member < owners.size }
+  }
+
+  var members = List.filled(count, List<Int>()), strays = List<Int>()
+  for at, owner in owners {
+    invariant members.size == count and are_gathered(members, strays, owners[..at])
+    invariant every list in members {
+      every member in list { 0 <= member < at }
+    }
+
+    if owner is some(rank) { members[rank].push(at) } else { strays.push(at) }
+  }
+
+  (members, strays)
 }
 
 fn Symmetry.cluster_of(
   self,
   center: Int,
-  take members: List<Int>,
+  members: [Int],
   measurements: [Rotation],
   weights: [F64],
 ) -> Cluster {
+  proved require weights.size == measurements.size
+  proved require every member in members { 0 <= member < weights.size }
+
+  claim result.center == center and result.members == members
+
   (poses, shares) = (members.map(at => measurements[at]), members.map(at => weights[at]))
   average = @average_of(with_weights(poses, shares)) else panic("a center has weight")
   Cluster { center, members, weight: math.exact_sum(shares), average }

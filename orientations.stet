@@ -5,7 +5,7 @@ pub module
 
 must only panic explicitly
 
-part average, clusters, group_rules, groups, weights
+part average, cluster_rules, clusters, group_rules, groups, weights
 
 import math { pi }
 import random

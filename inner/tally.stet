@@ -13,14 +13,14 @@ const lanes = 8
 
 // An id is a position in the list that the tally was made from, and `places` has each one's
 // position along the tree's leaves.
-pub type Tally { root: Node, places: List<Int> }
+pub type Tally { root: Node, places: List<Size> }
 
 // The bounds hold all the points that a node began with, and the weight is of those that are left.
 type Node { bounds: Bounds, weight: F64, parts: Parts }
   claim is_in_range(@bounds.low) and is_in_range(@bounds.high)
 
 // A fork's number is how many points its left branch began with.
-type Parts = leaf(List<Row>) | fork(Int, Node, Node)
+type Parts = leaf(List<Row>) | fork(Size, Node, Node)
 type Entry { point: Point, weight: F64, id: Int }
 
 // Points side by side, so that vector instructions can test them together. Spare lanes weigh 0.
@@ -34,7 +34,7 @@ pub fn Tally.new(points: [Point], weights: [F64]) -> Tally {
   var entries =
     List.filled_by(points.size, id => Entry { point: points[id], weight: weights[id], id })
   root = build(edit entries)
-  var places = List.filled(points.size, 0)
+  var places = List.filled<Size>(points.size, 0)
   for place, entry in entries { places[entry.id] = place }
   Tally { root, places }
 }
@@ -56,6 +56,7 @@ fn build(edit entries: [Entry]) -> Node {
   require entries.size >= 1
   proved require every entry in entries { is_in_range(entry.point) }
 
+  claim is_permutation(entries, old entries)
   decreases entries.size
 
   bounds = bounds_of(entries, entry => entry.point)
@@ -93,9 +94,12 @@ fn Parts.weight(self) -> F64 {
   }
 }
 
-fn clear_weight(edit node: Node, place: Int) {
+fn clear_weight(edit node: Node, place: Size) {
   match edit node.parts {
-    :leaf(rows) => rows[place / lanes].weight[place % lanes] = 0.0
+    :leaf(rows) => {
+      edit row = rows.get(place / lanes) else panic("each place is in a leaf")
+      row.weight[place % lanes] = 0.0
+    }
 
     // allow(deep-input): this goes no deeper than `build` did.
     :fork(half, left, right) => if place < half {
