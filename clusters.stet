@@ -88,6 +88,7 @@ fn Symmetry.assign(
   if points.is_empty() { return (centers, owners) }
   var free = Pool.new(points), candidates = Candidates.new(points, weights)
   loop {
+    // What's been taken went to its first center, and the pool has all the rest.
     invariant identical(free.points, points) and steps.is_assigned(centers, owners)
     invariant every id: Int {
       free.has(id) == (0 <= id < owners.size and owners[id] is none)
@@ -98,10 +99,7 @@ fn Symmetry.assign(
     center = candidates.best(min_weight, (at, tally) => @total(point_at(points, at), radius, tally))
       else break
     members = @take_neighbors([point_at(points, center)], radius, edit free)
-    if members.is_empty() or not members.has(center) {
-      panic("a center is free, and within any radius of itself")
-    }
-
+    if not members.has(center) { panic("a center is free, and within any radius of itself") }
     for member in members { candidates.remove(member) }
     add_to_group(edit owners, members, centers.size)
     centers.push(center)
