@@ -15,8 +15,24 @@ const mark_offset = 0.618034 / F64(2 * sample_size)
 // distances to the measurements, and a large one means that they have no clear center.
 pub data Average { orientation: Rotation, spread: F64 }
 
-// In a list of these, the greatest weight is 1. So their sums neither overflow nor lose digits.
-type Weighted { pose: Rotation, weight: F64 }
+// A plain Rotation weighs 1, so a list of them is averaged without being copied.
+trait Measured {
+  pose(self) -> Rotation
+  weight(self) -> F64
+}
+
+rotation.Rotation is Measured {
+  fn pose(self) -> Rotation { self }
+  fn weight(self) -> F64 { 1.0 }
+}
+
+// `share` is a weight over the greatest in its list, so that sums neither overflow nor lose digits.
+type Weighted { orientation: Rotation, share: F64 }
+
+Weighted is Measured {
+  fn pose(self) -> Rotation { @orientation }
+  fn weight(self) -> F64 { @share }
+}
 
 // Returns the average, or none if there are no measurements.
 //
@@ -25,7 +41,7 @@ type Weighted { pose: Rotation, weight: F64 }
 pub fn Symmetry.average(self, measurements: [Rotation]) -> Average? {
   claim (result is none) == measurements.is_empty()
 
-  @average_of(measurements.map(pose => Weighted { pose, weight: 1.0 }))
+  @average_of(measurements)
 }
 
 // Like `average`, but with a weight for each measurement. One that weighs 0 has no effect, so the
@@ -49,19 +65,19 @@ fn with_weights(measurements: [Rotation], weights: [F64]) -> List<Weighted> {
   var weighted = List<Weighted>()
   for at, weight in weights {
     if weight > 0.0 {
-      weighted.push(Weighted { pose: measurements[at], weight: weight / greatest })
+      weighted.push(Weighted { orientation: measurements[at], share: weight / greatest })
     }
   }
 
   weighted
 }
 
-fn Symmetry.average_of(self, measurements: [Weighted]) -> Average? {
+fn Symmetry.average_of<M: Measured>(self, measurements: [M]) -> Average? {
   claim (result is none) == measurements.is_empty()
 
-  first = (try measurements.first()).pose
+  first = (try measurements.first()).pose()
   reach = @single_center_reach()
-  is_tight = measurements.all(measured => @distance(first, measured.pose) < reach)
+  is_tight = measurements.all(measured => @distance(first, measured.pose()) < reach)
   start = if is_tight { first } else { @best_start(measurements) }
   center = @descend(start, measurements)
   Average { orientation: @standard(center), spread: @spread(center, measurements) }
@@ -77,7 +93,7 @@ fn Symmetry.single_center_reach(self) -> F64 {
 
 // Descends from starts that are spread over all orientations, and returns the best end. The starts
 // are always the same, so the order of the measurements can't decide which center is found.
-fn Symmetry.best_start(self, measurements: [Weighted]) -> Rotation {
+fn Symmetry.best_start<M: Measured>(self, measurements: [M]) -> Rotation {
   sample = @sample(measurements)
   var rng = random.new(0), best = Rotation.identity(), best_spread = F64.infinity()
   for _ in 0..start_count {
@@ -94,22 +110,27 @@ fn Symmetry.best_start(self, measurements: [Weighted]) -> Rotation {
 
 // Lines the measurements up in an order that depends only on how each one looks, and picks those at
 // marks that are even steps of weight apart. A heavy one is picked many times.
-fn Symmetry.sample(self, measurements: [Weighted]) -> List<Weighted> {
-  if measurements.size <= sample_size { return measurements }
+fn Symmetry.sample<M: Measured>(self, measurements: [M]) -> List<Weighted> {
+  if measurements.size <= sample_size {
+    return measurements.map(measured => Weighted {
+      orientation: measured.pose(),
+      share: measured.weight(),
+    })
+  }
 
   // The factors are unrelated numbers, so that regular data doesn't tie.
   var ranked = measurements.map(measured => {
-    q = @standard(measured.pose).quaternion()
-    (q.w + 1.4142 * q.x + 2.7183 * q.y + 3.1416 * q.z, measured)
+    q = @standard(measured.pose()).quaternion()
+    (q.w + 1.4142 * q.x + 2.7183 * q.y + 3.1416 * q.z, measured.pose(), measured.weight())
   })
 
-  ranked.sort_by(((key, _)) => key)
+  ranked.sort_by(((key, _, _)) => key)
   step = total_weight(measurements) / F64(sample_size)
   var picked = List<Weighted>(), passed = 0.0
-  for (_, measured) in ranked {
-    passed += measured.weight
+  for (_, orientation, weight) in ranked {
+    passed += weight
     while picked.size < sample_size and (F64(picked.size) + 0.5) * step + mark_offset < passed {
-      picked.push(Weighted { pose: measured.pose, weight: 1.0 })
+      picked.push(Weighted { orientation, share: 1.0 })
     }
   }
 
@@ -118,13 +139,13 @@ fn Symmetry.sample(self, measurements: [Weighted]) -> List<Weighted> {
 
 // Moves by the weighted mean of the least turns to the measurements until it's at rest. No step can
 // raise the sum of squares. Only a center that the measurements barely favor uses up `max_steps`.
-fn Symmetry.descend(self, start: Rotation, measurements: [Weighted]) -> Rotation {
+fn Symmetry.descend<M: Measured>(self, start: Rotation, measurements: [M]) -> Rotation {
   whole = total_weight(measurements)
   var center = start
   for _ in 0..max_steps {
     var total = vec3(0.0, 0.0, 0.0)
     for measured in measurements {
-      total += rotation.to_vector(@least_turn(center, measured.pose)) * measured.weight
+      total += rotation.to_vector(@least_turn(center, measured.pose())) * measured.weight()
     }
 
     step = total / whole
@@ -135,14 +156,14 @@ fn Symmetry.descend(self, start: Rotation, measurements: [Weighted]) -> Rotation
   center
 }
 
-fn Symmetry.spread(self, center: Rotation, measurements: [Weighted]) -> F64 {
+fn Symmetry.spread<M: Measured>(self, center: Rotation, measurements: [M]) -> F64 {
   total = math.sum_of(
     measurements,
-    measured => @distance(center, measured.pose).powi(2) * measured.weight,
+    measured => @distance(center, measured.pose()).powi(2) * measured.weight(),
   )
   (total / total_weight(measurements)).sqrt()
 }
 
-fn total_weight(measurements: [Weighted]) -> F64 {
-  math.sum_of(measurements, measured => measured.weight)
+fn total_weight<M: Measured>(measurements: [M]) -> F64 {
+  math.sum_of(measurements, measured => measured.weight())
 }

@@ -16,7 +16,7 @@ test "one descent is trusted as far as README.md says, and no further" {
 fn picks(weights: [F64]) -> List<Int> {
   poses = List.filled_by(weights.size, at => rotation.about(vec3(0.0, 0.0, 1.0), F64(at) * 1e-4))
   sample = Symmetry.generated_by([]).sample(with_weights(poses, weights))
-  sample.map(picked => (picked.pose.angle() * 1e4).round().to_int() else panic("it's an angle"))
+  sample.map(picked => (picked.pose().angle() * 1e4).round().to_int() else panic("it's an angle"))
 }
 
 test "with equal weights, a sample is picked at even steps" {
