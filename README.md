@@ -1,5 +1,5 @@
 # orientations
-A Stet package that compares, averages and groups the orientations of an object that looks the same after certain turns, such as a cube, a prism, a crystal or a round pin. A cube at 1° and a cube at 89° are 2° apart, and their average is 0°.
+A Stet package that compares, averages, groups and clusters the orientations of an object that looks the same after certain turns, such as a cube, a prism, a crystal or a round pin. A cube at 1° and a cube at 89° are 2° apart, and their average is 0°.
 
 Add it with `stet add DIR shapes/orientations`, where DIR is this folder. It uses Stet's extra/space.
 
@@ -64,12 +64,59 @@ If your generators are exact, pass `Limits { tolerance: 1e-12 }`. That refuses n
 | `standard(pose)` | The equivalent that's the smallest turn from the identity. |
 | `average(poses)` | The orientation with the least sum of squared distances to them, and its `spread`, which is the root mean square of those distances. It's none for an empty list. |
 | `groups(poses, max_gap)` | Lists of positions in `poses`. Two share a group when a chain of poses joins them with no step over `max_gap`, so a group can be wider than that. |
+| `weighted_average(poses, weights)` | The same as `average`, with each squared distance times its pose's weight. It's none if no weight is above 0. |
+| `clusters(poses, radius, min_weight)` | The main orientations as `clusters`, and the positions that fit none as `strays`. Each pose weighs 1. |
+| `weighted_clusters(poses, weights, radius, min_weight)` | The same, with a weight for each pose. |
 
 - **Compare poses with `distance`, and not by their standards.** Cubes at 44° and 46° are close, but their standards are 44° and -44°. Any choice of representatives has such a seam. A cone's is at upside down, and near there its standard magnifies rounding errors.
-- **Look at an average's `spread`.** The average is the true best when every pose is within 15° of the first for a cube, 30° for a round object, or in general a sixth of the symmetry's smallest turn. Otherwise it's the best that a search from 64 starts finds. On poses that were wholly random, that missed the best in up to a sixth of trials, with a spread that was up to about 2% too large, and sometimes far from the best orientation.
+- **Look at an average's `spread`.** The average is the true best when every pose is within 15° of the first for a cube, 30° for a round object, or in general a sixth of the symmetry's smallest turn. Otherwise it's the best that a search from 64 starts finds. On poses that were wholly random, that missed the best in up to a sixth of trials, with a spread that was up to about 2% too large, and sometimes far from the best orientation. The same goes for a weighted average, counting only the poses that have weight, and so for a cluster's.
+
+## Weights and clusters
+A weight says how much a reading counts, such as its area or its confidence. A reading of weight 0 has no effect on an average, and scaling all weights alike doesn't change one. The weighted calls fail with `InvalidWeights` for a weight that's negative, NaN or infinite, a total that overflows, or the wrong number of weights.
+
+```stet
+import math { pi }
+import shapes/orientations { Rotation, Symmetry }
+import vectors { vec3 }
+
+fn main() {
+  (x_axis, z_axis) = (vec3(1.0, 0.0, 0.0), vec3(0.0, 0.0, 1.0))
+  cube =
+    Symmetry.generated_by([x_axis, z_axis].map(axis => Rotation.from_axis_angle(axis, pi / 2.0)))
+
+  degrees = [9.0, 100.0, 11.0, 25.0, 40.0, 42.0]
+  poses = degrees.map(angle => Rotation.from_axis_angle(z_axis, angle.to_radians()))
+  areas = [2.0, 2.0, 2.0, 1.0, 3.0, 1.0]
+  found = cube.weighted_clusters(poses, areas, F64(3).to_radians(), 2.0)
+  for cluster in found.clusters {
+    angle = cluster.average.orientation.angle().to_degrees()
+
+    // [0, 1, 2] weigh 6, at 10.0, and then [4, 5] weigh 4, at 40.5
+    Console.print("{cluster.members} weigh {cluster.weight}, at {angle.to_fixed(1)}")
+  }
+
+  Console.print("strays: {found.strays}")  // [3]
+}
+```
+The reading with the most weight within the radius becomes a center, and all that's within the radius becomes its cluster. That repeats with the rest, until the most is under `min_weight`. What's left are strays. Totals within a billionth of each other tie, and the earliest reading wins. A reading of weight 0 can be a member, but never a center. Each cluster has its `center` and `members`, as positions in `poses`, and their total `weight` and weighted `average`.
+
+- **Choose clusters for noisy scans,** where you want the main orientations and how much there is of each. A few readings between two grains join them into one group, each stray is a group of its own, and twins pull a plain average off. Choose groups when clear gaps separate the orientations, when a grain that bends should stay whole, or when the order of the readings mustn't break a tie.
+- **Pick a radius of two or three times the noise,** which is the `spread` of one grain's readings, and under half the distance between the closest orientations that you want to tell apart. If it's too small, one grain comes back as a large cluster with smaller ones around it. If it's too large, neighbors merge, and a center can fall between them.
+- **Set `min_weight` to the least that you'd call an orientation,** such as 1% of the total weight. At 0, every reading that has weight ends up in a cluster, if only by itself.
 
 ## Speed
 For a million cubes on one core, distances take 0.1 s and groups take 1 to 2 s, or up to about 15 s if dense clusters only just miss each other. An average takes under a second if the poses are close together, and about 30 s if they're wholly random. A symmetry of 10,000 rotations is completed in 0.1 s, and one of 100,000 in 8 s. bench/main.stet and the scripts in test/ measure these.
+
+Clustering 100,000 cubes on one core takes these times, which bench/clusters.stet measures:
+
+| Readings | Radius | Time |
+|-|-|-|
+| One dense cluster that's wider than the radius | 3° | 6 s |
+| 500 clusters | 3° | 0.5 s |
+| Only strays | 2° | 0.3 s |
+| Only strays, with a radius that reaches most of them | 45° | 12 s |
+
+A dense cluster's time grows almost with the square of its size, to over a minute for 400,000. A million readings in 500 clusters take about 10 s. A fine gear is far slower, since each of its clusters' averages needs the search.
 
 ## What's proved, and what's tested
 The proofs cover calls that return. They stop at sines and arc tangents, so they're about quaternions, and turning those into angles is only tested.
@@ -80,9 +127,12 @@ The proofs cover calls that return. They stop at sines and arc tangents, so they
 - **Replacing either pose with an equivalent changes no distance,** by the same measure and to within 5e-11 (proved.stet). This supposes that the list is a group to within 1e-13, which is only tested. So are round objects.
 - **`groups` puts every pose in exactly one group,** and no group is empty.
 - **Two close poses share a group, and a group is always joined by a chain of close poses.** Here "close" is the straight line between two points, which are the poses' quaternions or their round axes' directions. The k-d tree is proved to find exactly the points within that reach. That a pose's point and the reach agree with `distance` and `max_gap` is only tested.
+- **Every pose is in exactly one cluster or is a stray.**
+- **A cluster has its center, and every member is close to that.** No member is close to an earlier cluster's center, and no stray is close to any center. "Close" is as for groups, with the radius as the reach. Which poses become centers, and when that stops, is only tested.
+- Weights are refused exactly when one is negative or isn't finite, their total overflows, or their number is wrong. A weighted average is none just when every weight is 0.
 - Products and inverses of rotations follow the quaternions' algebra, to within 1e-13.
 - An axis and angle, a round axis or a quaternion is refused exactly when a number isn't finite or the length is zero. A matrix with a number that isn't finite is refused. An average is none just when there are no poses.
-- No index is out of range, and no integer overflows. The package has five `panic` calls of its own, for what should never happen.
+- No index is out of range, and no integer overflows. The package has eleven `panic` calls of its own, for what should never happen.
 
 ### Checked on every call, with a proof that the check is enough
 - A completed symmetry is within the size limit, starts with the identity, and lists no rotation twice. It has every generator, and every listed rotation times a generator. It has nothing else: each of its other rotations is an earlier one times a generator. All of that is to within the tolerance, and a list that fails it is never returned. Rounded generators can be that near to several symmetries, and picking the one that was meant is only tested.
@@ -95,4 +145,7 @@ These are tested against known answers and plain versions, on ten solids, fine g
 - Distances, least turns and standards are right to within 1e-12 radians, and are the same for equivalent poses, even at ties.
 - Groups match trying every pair with `distance`, even at the edge of `max_gap`, and their order is as NOTES.md says.
 - Averages have the least spread, including for poses just inside the limit where that's promised. Equivalent poses change neither an average nor a group.
+- Weighted averages have the least weighted spread. For close poses a weight acts as that many copies. Poses of weight 0, scaled weights and equivalent poses change nothing.
+- Clusters match a plain version that measures every pair with `distance` and adds up every total afresh, even with ties, at the edge of the radius, and with weights from 1e-300 to 1e300. That covers their centers and their order.
+- No pose with weight is left a stray if the strays within the radius of it weigh enough for a cluster. A cluster's weight and average are its members'. Equivalent poses change no cluster.
 - A matrix that mirrors, stretches or shears is refused.

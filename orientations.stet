@@ -1,5 +1,5 @@
-// Compares, averages and groups the orientations of an object that looks the same after certain
-// turns, such as a cube, a prism, a crystal or a round pin. Angles are in radians.
+// Compares, averages, groups and clusters the orientations of an object that looks the same after
+// certain turns, such as a cube, a prism, a crystal or a round pin. Angles are in radians.
 
 pub module
 
