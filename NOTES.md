@@ -4,7 +4,7 @@
 None.
 
 ## Rules that must always hold
-1. Replacing an orientation with an equivalent one changes no distance beyond rounding. Nor does it change a standard representative, a least turn, an average (weighted or not), a group or a cluster, except where rounding decides a borderline case.
+1. Replacing an orientation with an equivalent one changes no distance beyond rounding. Nor does it change a standard representative, a least turn (about the world's axes or the object's own), an average (weighted or not), a group or a cluster, except where rounding decides a borderline case.
 2. The completed symmetry has every rotation that the generators make and no other, and lists each once, so a cube has exactly twenty-four.
 3. Generators that don't close within the size limit are refused, and those that do are accepted. Rounded ones close as described below.
 4. The least turn really makes one pose look like the other, and no smaller turn does.
@@ -13,6 +13,9 @@ None.
 7. A bad number, such as a NaN or a mirror's matrix, is refused where it comes in, and never turns into any answer. The one exception is the vector that's given to `rotate`.
 8. Every measurement is in exactly one cluster or is a stray, and no member is further than the radius from its center, beyond rounding.
 9. No measurement with weight is left a stray if the strays within the radius of it weigh enough for a cluster.
+10. The angle of a least turn in the object's own axes is the distance between the two poses.
+11. That turn is a real one: the object can look like the first pose before it, and like the second after it.
+12. Turning both poses together in the world changes neither its angle nor its axis, except where rounding decides a borderline case.
 
 ## Other rules that a user would notice
 - The size limit is 1,000 rotations, and a caller can change it. It's never more than 1 / tolerance, since finer steps can't be told from errors.
@@ -25,6 +28,9 @@ None.
 - Rounding means 1e-12. Turns whose angles are that close tie, and a step that's over `max_gap` by only a few times that still joins a group. The same goes for a cluster's radius. For cones that are nearly opposite, that grows to about 0.000003.
 - A symmetry that's finer than the default limit allows has more rounding: up to about 1e-15 times its size, for a pose that's midway between two equivalents.
 - Of least turns or standards that tie, the one whose quaternion has the largest x, then y, then z is chosen. So a cube at -45° about z has the standard +45°.
+- A least turn in the object's own axes has an angle from 0 to a half turn, and is right-handed about an axis of length 1. It has no axis if the angle is 1e-12 or less.
+- Its axis is chosen from every least turn between any equivalents of the two poses, since rule 1 lets neither pose's spelling matter. So the turn may start from an equivalent of the first pose, and not from the one that was given. A half turn's axis can point either way. The turn from the second pose to the first isn't a choice.
+- Of those axes, the one with the largest x, then y, then z is chosen. As for other ties, it's the quaternions' parts that tie within 1e-12, so the smaller the angle, the further apart two axes can be and still tie. A round object's axis is square to its round axis, and is the same for all poses.
 - A quaternion is given with the sign that makes w positive, or for a half turn, the first of x, y and z that isn't zero.
 - `rotations()` starts with the identity. A generator that's within the tolerance of the identity adds nothing.
 - "Few sides" is the square root of 0.1 / `tolerance`, and at least 6. That's 100 by default.
