@@ -145,3 +145,20 @@ pub fn Symmetry.least_turn(self, from: Rotation, to: Rotation) -> Rotation {
     :round(axis) => round.least_turn(axis, from, to)
   }
 }
+
+// A right-handed turn by `angle`, from 0 to pi, about an `axis` of length 1 in the object's own
+// axes. There's no axis if the angle is just rounding.
+pub data OwnTurn { angle: F64, axis: Vector? }
+
+// Returns the smallest turn, about the object's own axes, that takes some equivalent of `from` to
+// one of `to`. Of all the axes that allows, the one with the largest x, then y, then z is chosen.
+pub fn Symmetry.least_own_turn(self, from: Rotation, to: Rotation) -> OwnTurn {
+  angle = @distance(from, to)
+  if angle <= rounding { return OwnTurn { angle, axis: none } }
+  axis = match @kind {
+    :finite(turns) => finite.least_own_turn(turns, from, to).axis() else panic("its angle isn't 0")
+    :round(round_axis) => round_axis.own_hinge()
+  }
+
+  OwnTurn { angle, axis }
+}

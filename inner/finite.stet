@@ -6,7 +6,7 @@
 import math { pi }
 import ./algebra { conjugate, is_within, product }
 import ./alignment
-import ./rotation { Rotation, is_before, point, rounding }
+import ./rotation { Rotation, find_largest, is_before, point, rotate_back, rounding, vector_part }
 
 // Returns a rotation whose angle is the distance between two orientations.
 pub fn gap(turns: [Rotation], from: Rotation, to: Rotation) -> Rotation {
@@ -76,6 +76,39 @@ fn turn_to(from: Rotation, to: Rotation, turn: Rotation) -> Rotation {
     point(found),
   )
   found
+}
+
+// Returns the least turn, about the object's own axes, from any equivalent of `from` to any of
+// `to`. If several are as small, the one whose quaternion has the largest x, then y, then z is
+// chosen.
+pub fn least_own_turn(turns: [Rotation], from: Rotation, to: Rotation) -> Rotation {
+  require turns.size >= 1
+
+  rivals = nearest_goals(turns, from, to).map(goal => own_turn_to(turns, from, goal))
+  rivals[find_largest(rivals.map(vector_part))]
+}
+
+// Returns the equivalents of `to` that tie for the nearest to `from`.
+fn nearest_goals(turns: [Rotation], from: Rotation, to: Rotation) -> List<Rotation> {
+  require turns.size >= 1
+
+  difference = to.inverse().times(from)
+  tied = closeness(turns[nearest(turns, difference)], difference) - rounding
+  goals = turns.filter(turn => closeness(turn, difference) >= tied).map(turn => to.times(turn))
+
+  // Small angles can differ by more than rounding when their cosines don't.
+  least = goals.map(goal => from.angle_to(goal)).min() else panic("the nearest ties with itself")
+  goals.filter(goal => from.angle_to(goal) <= least + rounding)
+}
+
+// Putting both poses through the same turn of the symmetry keeps the angle between them, and turns
+// the axis back by that turn. Returns the rotation between the pair whose axis is the largest.
+fn own_turn_to(turns: [Rotation], from: Rotation, goal: Rotation) -> Rotation {
+  require turns.size >= 1
+
+  along = vector_part(from.inverse().times(goal))
+  turn = turns[find_largest(turns.map(turn => rotate_back(turn, along)))]
+  from.times(turn).inverse().times(goal.times(turn))
 }
 
 // Returns the smallest angle of a turn after the identity, or pi if there's no other.

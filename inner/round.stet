@@ -43,6 +43,11 @@ pub fn least_turn(axis: Axis, from: Rotation, to: Rotation) -> Rotation {
   if is_before(backward, forward) { backward } else { forward }
 }
 
+// Returns the axis of every least turn, in the object's own axes. A least turn is square to the
+// round axis, and a spin that doesn't show brings any such direction under it, so the poses don't
+// matter.
+pub fn Axis.own_hinge(self) -> Vector { standard_hinge(@direction) }
+
 // Returns the least turn that takes one direction to another.
 fn swing(start: Vector, goal: Vector) -> Rotation {
   // This equals start × goal, but stays square to `start` when the two are nearly opposite.
