@@ -1,8 +1,8 @@
 // Finds least turns in the object's own axes, for each case that README.md gives a time for. Exits
 // with 1 if an answer is wrong or takes too long.
 
-import math { pi }
-import orientations { Quaternion, Rotation, Symmetry, Vector }
+import math { pi, tau }
+import orientations { Limits, Quaternion, Rotation, Symmetry, Vector }
 import random
 import vectors { vec3 }
 
@@ -44,11 +44,17 @@ fn main() -> u8 {
   corner = vec3(1.0, 1.0, F64(2).sqrt() - 1.0)
   farthest = 2.0 * (corner.length() * corner.z).atan()
 
+  // All of a gear's turns tie when it's upside down.
+  step = Rotation.from_axis_angle(z_axis, tau / 10_000.0)
+  gear = Symmetry.generated_by([step], Limits { max_size: 10_000 })
+
   verdicts = [
     is_found("cubes", cube, 1_000_000, vec3(3.0, 2.0, 1.0), 0.3),
     is_found("twins", cube, 1_000_000, vec3(1.0, 1.0, 1.0), pi / 3.0),
     is_found("farthest cubes", cube, 1_000_000, corner, farthest),
     is_found("rods", Symmetry.round(z_axis, :alike), 1_000_000, x_axis, 0.3),
+    is_found("fine gears", gear, 100, x_axis, 0.3),
+    is_found("fine gears, upside down", gear, 100, x_axis, pi),
   ]
 
   if verdicts.has(false) { 1 } else { 0 }

@@ -84,7 +84,14 @@ fn turn_to(from: Rotation, to: Rotation, turn: Rotation) -> Rotation {
 pub fn least_own_turn(turns: [Rotation], from: Rotation, to: Rotation) -> Rotation {
   require turns.size >= 1
 
-  rivals = nearest_goals(turns, from, to).map(goal => own_turn_to(turns, from, goal))
+  goals = nearest_goals(turns, from, to)
+
+  // If even the least is a half turn, as for a gear that's upside down, all the goals tie. They
+  // give every axis between them, so trying the other equivalents of `from` would just square the
+  // work.
+  is_upside_down = goals.size == turns.size and from.angle_to(goals[0]) >= pi - rounding
+  starts = if is_upside_down { turns[..1] } else { turns[..] }
+  rivals = goals.map(goal => own_turn_to(starts, from, goal))
   rivals[find_largest(rivals.map(vector_part))]
 }
 

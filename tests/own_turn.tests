@@ -91,3 +91,11 @@ test "an axis is missing only if the angle is just rounding" {
   expect (found.angle - angle).abs() < 1e-15
   expect (found.axis is none) == (angle < 1e-12)
 }
+
+test "a pyramid that's upside down turns about the nearest to x of the axes that would do it" {
+  // Those are 180° / sides apart.
+  (sides, wanted) = each((3, -10.0), (4, 5.0), (7, 50.0 - 360.0 / 7.0), (1000, -0.04))
+  from = turn(diagonal, 33.0)
+  to = from.times(turn(turn(z_axis, 50.0).rotate(x_axis), 180.0))
+  expect_turn(pyramid(sides).least_own_turn(from, to), 180.0, turn(z_axis, wanted).rotate(x_axis))
+}
