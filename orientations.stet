@@ -153,6 +153,16 @@ pub data OwnTurn { angle: F64, axis: Vector? }
 // Returns the smallest turn, about the object's own axes, that takes some equivalent of `from` to
 // one of `to`. Of all the axes that allows, the one with the largest x, then y, then z is chosen.
 pub fn Symmetry.least_own_turn(self, from: Rotation, to: Rotation) -> OwnTurn {
+  claim identical(result.angle, @distance(from, to))
+  claim (result.axis is none) == (result.angle <= 1e-12)
+  claim if @rotations() is some(turns) and result.axis is not none {
+    any turn: Rotation {
+      identical(result.axis, turn.axis())
+        and finite.is_least(turns, from, to, turn)
+        and finite.joins(turns, from, to, turn)
+    }
+  }
+
   angle = @distance(from, to)
   if angle <= rounding { return OwnTurn { angle, axis: none } }
   axis = match @kind {

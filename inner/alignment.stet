@@ -97,6 +97,103 @@ proof fn quotient_undoes(from: Small, inverse: Small, goal: Small, quotient: Sma
   product_is_bounded(exact, from)
 }
 
+// `quotient` goes on the right of `from` to give `goal`, once both have been turned by `turn`.
+pub spec fn is_own_quotient(from: Point, goal: Point, turn: Point, quotient: Point) -> Bool {
+  opaque
+  is_within(product(product(from, turn), quotient), product(goal, turn), 4e-12)
+    and (quotient.w - from.dot(goal)).abs() <= 4e-12
+}
+
+pub proof fn own_quotient_aligns(
+  from: Small,
+  goal: Small,
+  turn: Small,
+  start: Small,
+  inverse: Small,
+  end: Small,
+  quotient: Small,
+) {
+  require has_length_1(turn, 1e-14), has_length_1(start, 1e-14)
+  require is_product(start, from, turn), is_product(end, goal, turn)
+  require is_within(inverse, conjugate(start), 1e-13), is_product(quotient, inverse, end)
+
+  claim is_own_quotient(from, goal, turn, quotient)
+
+  own_quotient_undoes(start, inverse, end, quotient)
+  product_is_bounded(from, turn)
+  product_is_bounded(goal, turn)
+  product_is_bounded(start, quotient)
+  product_is_bounded(product(from, turn), quotient)
+  nudge_product(quotient, start, product(from, turn), 1e-13)
+  within_is_mutual(product(start, quotient), product(product(from, turn), quotient), 4.5e-13)
+  errors_add(product(product(from, turn), quotient), product(start, quotient), end, 4.7e-13, 3e-12)
+  errors_add(product(product(from, turn), quotient), end, product(goal, turn), 3.5e-12, 1e-13)
+
+  real_part_is_dot(start, inverse, end, quotient)
+  nudge_dot(start, end, product(goal, turn), 1e-13)
+  step_cancels(from, goal, turn, start)
+  gaps_add(quotient.w, start.dot(end), start.dot(product(goal, turn)), from.dot(goal))
+}
+
+proof fn own_quotient_undoes(start: Small, inverse: Small, end: Small, quotient: Small) {
+  require is_within(inverse, conjugate(start), 1e-13), is_product(quotient, inverse, end)
+  require has_length_1(start, 1e-14)
+
+  claim is_within(product(start, quotient), end, 3e-12)
+
+  exact = product(conjugate(start), end)
+  nudge_product(end, inverse, conjugate(start), 1e-13)
+  product_is_bounded(conjugate(start), end)
+  product_is_bounded(inverse, end)
+  errors_add(quotient, product(inverse, end), exact, 1e-13, 4.5e-13)
+  nudge_product(start, quotient, exact, 6e-13)
+  conjugate_scales_from_the_left(end, start)
+  scale_cancels(product(start, exact), end, start.length_squared())
+  product_is_bounded(start, quotient)
+  product_is_bounded(start, exact)
+}
+
+proof fn conjugate_scales_from_the_left(a: Small, b: Small) {
+  claim is_within(product(b, product(conjugate(b), a)), a * b.length_squared(), 1e-13)
+
+  (both, scaled) = (product(b, product(conjugate(b), a)), a * b.length_squared())
+  prove (both.x - scaled.x).abs() <= 1e-13
+  prove (both.y - scaled.y).abs() <= 1e-13
+  prove (both.z - scaled.z).abs() <= 1e-13
+  prove (both.w - scaled.w).abs() <= 1e-13
+}
+
+// An own quotient's goal is `to` times `step`.
+pub proof fn goal_is_replaced(
+  from: Small,
+  to: Small,
+  step: Small,
+  goal: Small,
+  turn: Small,
+  quotient: Small,
+) {
+  require is_product(goal, to, step), is_own_quotient(from, goal, turn, quotient)
+
+  claim is_within(product(product(from, turn), quotient), product(product(to, step), turn), 5e-12)
+  claim (quotient.w.abs() - alignment(from, to, step)).abs() <= 6e-12
+
+  product_is_bounded(from, turn)
+  product_is_bounded(goal, turn)
+  product_is_bounded(to, step)
+  product_is_bounded(product(from, turn), quotient)
+  product_is_bounded(product(to, step), turn)
+  nudge_product(turn, goal, product(to, step), 1e-13)
+  errors_add(
+    product(product(from, turn), quotient),
+    product(goal, turn),
+    product(product(to, step), turn),
+    4e-12,
+    4.5e-13,
+  )
+  nudge_dot(from, goal, product(to, step), 1e-13)
+  gap_grows(quotient.w, from.dot(goal), from.dot(product(to, step)))
+}
+
 // Turning `to` by `step` and then by `turn` is the same as turning it by their product, `both`.
 pub proof fn to_is_replaced(
   from: Small,
@@ -161,6 +258,28 @@ proof fn sizes_are_near(a: F64, b: F64, c: F64, d: F64) {
   claim (a.abs() - d.abs()).abs() <= 6e-12
 
   signs_drop(a, d)
+}
+
+proof fn within_is_mutual(a: Point, b: Point, error: F64) {
+  require is_under(a, 17.0), is_under(b, 17.0), 0.0 <= error <= 1e-9, is_within(a, b, error)
+
+  claim is_within(b, a, error + 1e-14)
+}
+
+proof fn gaps_add(a: F64, b: F64, c: F64, d: F64) {
+  require a.abs() <= 70.0, b.abs() <= 70.0, c.abs() <= 70.0, d.abs() <= 70.0
+  require (a - b).abs() <= 6e-13, (b - c).abs() <= 6e-13, (d - c).abs() <= 2.2e-12
+
+  claim (a - d).abs() <= 4e-12
+}
+
+proof fn gap_grows(a: F64, b: F64, c: F64) {
+  require a.abs() <= 70.0, b.abs() <= 70.0, c.abs() <= 70.0
+  require (a - b).abs() <= 4e-12, (b - c).abs() <= 6e-13
+
+  claim (a.abs() - c.abs()).abs() <= 6e-12
+
+  signs_drop(a, c)
 }
 
 proof fn signs_drop(a: F64, b: F64) {

@@ -84,6 +84,8 @@ fn turn_to(from: Rotation, to: Rotation, turn: Rotation) -> Rotation {
 pub fn least_own_turn(turns: [Rotation], from: Rotation, to: Rotation) -> Rotation {
   require turns.size >= 1
 
+  claim is_least(turns, from, to, result) and joins(turns, from, to, result)
+
   goals = nearest_goals(turns, from, to)
 
   // If even the least is a half turn, as for a gear that's upside down, all the goals tie. They
@@ -92,20 +94,35 @@ pub fn least_own_turn(turns: [Rotation], from: Rotation, to: Rotation) -> Rotati
   is_upside_down = goals.size == turns.size and from.angle_to(goals[0]) >= pi - rounding
   starts = if is_upside_down { turns[..1] } else { turns[..] }
   rivals = goals.map(goal => own_turn_to(starts, from, goal))
-  rivals[find_largest(rivals.map(vector_part))]
+  best = find_largest(rivals.map(vector_part))
+  proof is_least_and_joins(turns, from, to, goals[best], rivals[best])
+  rivals[best]
 }
 
 // Returns the equivalents of `to` that tie for the nearest to `from`.
 fn nearest_goals(turns: [Rotation], from: Rotation, to: Rotation) -> List<Rotation> {
   require turns.size >= 1
 
+  claim result.size >= 1
+  claim every goal in result { is_nearest_goal(turns, from, to, goal) }
+
   difference = to.inverse().times(from)
-  tied = closeness(turns[nearest(turns, difference)], difference) - rounding
+  winner = nearest(turns, difference)
+  tied = closeness(turns[winner], difference) - rounding
+  proof closeness_is_alignment(turns, from, to, to.inverse(), difference)
+  prove every turn in turns {
+    if closeness(turn, difference) >= tied { is_nearest(turns, from, to, turn) }
+  } by {
+    ties_are_nearest(turns, from, to, difference, winner, turn)
+  }
+
   goals = turns.filter(turn => closeness(turn, difference) >= tied).map(turn => to.times(turn))
 
   // Small angles can differ by more than rounding when their cosines don't.
   least = goals.map(goal => from.angle_to(goal)).min() else panic("the nearest ties with itself")
-  goals.filter(goal => from.angle_to(goal) <= least + rounding)
+  nearest_ones = goals.filter(goal => from.angle_to(goal) <= least + rounding)
+  if nearest_ones.is_empty() { panic("the least angle ties with itself") }
+  nearest_ones
 }
 
 // Putting both poses through the same turn of the symmetry keeps the angle between them, and turns
@@ -113,9 +130,23 @@ fn nearest_goals(turns: [Rotation], from: Rotation, to: Rotation) -> List<Rotati
 fn own_turn_to(turns: [Rotation], from: Rotation, goal: Rotation) -> Rotation {
   require turns.size >= 1
 
+  claim any turn in turns { is_between(from, goal, turn, result) }
+
   along = vector_part(from.inverse().times(goal))
   turn = turns[find_largest(turns.map(turn => rotate_back(turn, along)))]
-  from.times(turn).inverse().times(goal.times(turn))
+  (start, end) = (from.times(turn), goal.times(turn))
+  found = start.inverse().times(end)
+  proof alignment.own_quotient_aligns(
+    point(from),
+    point(goal),
+    point(turn),
+    point(start),
+    point(start.inverse()),
+    point(end),
+    point(found),
+  )
+  prove is_between(from, goal, turn, found)
+  found
 }
 
 // Returns the smallest angle of a turn after the identity, or pi if there's no other.
@@ -182,6 +213,135 @@ spec fn takes(from: Rotation, to: Rotation, turn: Rotation, found: Rotation) -> 
 
 spec fn is_turn_to(from: Rotation, to: Rotation, turn: Rotation, found: Rotation) -> Bool {
   takes(from, to, turn, found) and (half_cosine(found) - aligned(from, to, turn)).abs() <= 6e-12
+}
+
+// `found`, about the object's own axes, takes an equivalent of `from` to an equivalent of `to`.
+pub spec fn joins(turns: [Rotation], from: Rotation, to: Rotation, found: Rotation) -> Bool {
+  any first in turns {
+    any second in turns { joins_by(from, to, first, second, found) }
+  }
+}
+
+spec fn joins_by(
+  from: Rotation,
+  to: Rotation,
+  first: Rotation,
+  second: Rotation,
+  found: Rotation,
+) -> Bool {
+  opaque
+  start = product(point(from), point(first))
+  end = product(product(point(to), point(second)), point(first))
+  is_within(product(start, point(found)), end, 5e-12)
+}
+
+// No equivalent of `to` is nearer to `from` than the one by `turn`.
+spec fn is_nearest(turns: [Rotation], from: Rotation, to: Rotation, turn: Rotation) -> Bool {
+  every other in turns {
+    aligned(from, to, other) <= aligned(from, to, turn) + 1.35e-11
+  }
+}
+
+spec fn is_nearest_goal(turns: [Rotation], from: Rotation, to: Rotation, goal: Rotation) -> Bool {
+  any turn in turns {
+    is_equivalent(to, turn, goal) and is_nearest(turns, from, to, turn)
+  }
+}
+
+spec fn is_equivalent(pose: Rotation, turn: Rotation, found: Rotation) -> Bool {
+  is_within(point(found), product(point(pose), point(turn)), 1e-13)
+}
+
+// `found` takes `from` to `goal` once both have been through `turn`, and is as large as their gap.
+spec fn is_between(from: Rotation, goal: Rotation, turn: Rotation, found: Rotation) -> Bool {
+  alignment.is_own_quotient(point(from), point(goal), point(turn), point(found))
+}
+
+proof fn ties_are_nearest(
+  turns: [Rotation],
+  from: Rotation,
+  to: Rotation,
+  difference: Rotation,
+  best: Int,
+  tie: Rotation,
+) {
+  require 0 <= best < turns.size
+  require every turn in turns {
+    (closeness(turn, difference) - aligned(from, to, turn)).abs() <= 6e-12
+  }
+
+  require every turn in turns {
+    not (closeness(turn, difference) > closeness(turns[best], difference))
+  }
+
+  require (closeness(tie, difference) - aligned(from, to, tie)).abs() <= 6e-12
+  require closeness(tie, difference) >= closeness(turns[best], difference) - rounding
+
+  claim is_nearest(turns, from, to, tie)
+
+  prove every turn in turns { aligned(from, to, turn) <= aligned(from, to, tie) + 1.35e-11 } by {
+    is_under_a_tie(
+      aligned(from, to, turn),
+      closeness(turn, difference),
+      closeness(turns[best], difference),
+      closeness(tie, difference),
+      aligned(from, to, tie),
+    )
+  }
+}
+
+proof fn is_under_a_tie(exact: F64, own: F64, top: F64, tie: F64, exact_tie: F64) {
+  require 0.0 <= exact <= 17.0,
+    0.0 <= own <= top <= 17.0,
+    0.0 <= tie <= 17.0,
+    0.0 <= exact_tie <= 17.0
+  require (own - exact).abs() <= 6e-12, (tie - exact_tie).abs() <= 6e-12, tie >= top - rounding
+
+  claim exact <= exact_tie + 1.35e-11
+}
+
+proof fn is_least_and_joins(
+  turns: [Rotation],
+  from: Rotation,
+  to: Rotation,
+  goal: Rotation,
+  found: Rotation,
+) {
+  require is_nearest_goal(turns, from, to, goal)
+  require any first in turns { is_between(from, goal, first, found) }
+
+  claim is_least(turns, from, to, found) and joins(turns, from, to, found)
+
+  prove every first in turns {
+    every second in turns {
+      if is_between(from, goal, first, found)
+          and is_equivalent(to, second, goal)
+          and is_nearest(turns, from, to, second) {
+        is_least(turns, from, to, found) and joins_by(from, to, first, second, found)
+      }
+    }
+  } by {
+    alignment.goal_is_replaced(
+      point(from),
+      point(to),
+      point(second),
+      point(goal),
+      point(first),
+      point(found),
+    )
+    prove every turn in turns { aligned(from, to, turn) <= half_cosine(found) + 2e-11 } by {
+      is_under_the_found(aligned(from, to, turn), aligned(from, to, second), half_cosine(found))
+    }
+
+    is_under_the_found(aligned(from, to, second), aligned(from, to, second), half_cosine(found))
+  }
+}
+
+proof fn is_under_the_found(other: F64, exact: F64, found: F64) {
+  require 0.0 <= other <= 17.0, 0.0 <= exact <= 17.0, 0.0 <= found <= 17.0
+  require other <= exact + 1.35e-11, (found - exact).abs() <= 6e-12
+
+  claim other <= found + 2e-11 and found <= exact + 2e-11
 }
 
 proof fn closeness_is_alignment(
