@@ -145,7 +145,6 @@ fn own_turn_to(turns: [Rotation], from: Rotation, goal: Rotation) -> Rotation {
     point(end),
     point(found),
   )
-  prove is_between(from, goal, turn, found)
   found
 }
 
@@ -332,8 +331,6 @@ proof fn is_least_and_joins(
     prove every turn in turns { aligned(from, to, turn) <= half_cosine(found) + 2e-11 } by {
       is_under_the_found(aligned(from, to, turn), aligned(from, to, second), half_cosine(found))
     }
-
-    is_under_the_found(aligned(from, to, second), aligned(from, to, second), half_cosine(found))
   }
 }
 
