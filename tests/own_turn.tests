@@ -99,3 +99,25 @@ test "a pyramid that's upside down turns about the nearest to x of the axes that
   to = from.times(turn(turn(z_axis, 50.0).rotate(x_axis), 180.0))
   expect_turn(pyramid(sides).least_own_turn(from, to), 180.0, turn(z_axis, wanted).rotate(x_axis))
 }
+
+test "a turn that's only just the smaller wins, though its axis isn't the larger" {
+  sides = each(6, 1000)
+  half_step = F64(180).to_radians() / F64(sides)
+  from = turn(diagonal, 33.0)
+  (excess, wanted) = each((0.0, z_axis), (-1e-11, z_axis), (1e-11, -z_axis))
+  to = from.times(Rotation.from_axis_angle(z_axis, half_step + excess))
+  found = pyramid(sides).least_own_turn(from, to)
+  expect found.axis is some(own) and (own - wanted).length() < 1e-12
+}
+
+test "rounding doesn't choose a tiny turn's axis" {
+  (symmetry, axis, wanted) = each(
+    (cube(), vec3(-1.0, 2.0, 3.0), vec3(3.0, 2.0, 1.0)),
+    (sample_of(:solid(:hexagon_prism)).symmetry, -z_axis, z_axis),
+  )
+
+  from = turn(diagonal, each(0.0, 33.0, 170.0))
+  angle = each(1e-4, 1e-7, 1e-10)
+  found = symmetry.least_own_turn(from, from.times(Rotation.from_axis_angle(axis, angle)))
+  expect found.axis is some(own) and (own - wanted / wanted.length()).length() < 1e-14 / angle
+}
