@@ -29,8 +29,8 @@ None.
 - A symmetry that's finer than the default limit allows has more rounding: up to about 1e-15 times its size, for a pose that's midway between two equivalents.
 - Of least turns or standards that tie, the one whose quaternion has the largest x, then y, then z is chosen. So a cube at -45° about z has the standard +45°.
 - A least turn in the object's own axes has an angle from 0 to a half turn, and is right-handed about an axis of length 1. It has no axis if the angle is 1e-12 or less.
-- Its axis is chosen from every least turn between any equivalents of the two poses, since rule 1 lets neither pose's spelling matter. So the turn may start from an equivalent of the first pose, and not from the one that was given. A half turn's axis can point either way. The turn from the second pose to the first isn't a choice.
-- Of those axes, the one with the largest x, then y, then z is chosen. As for other ties, it's the quaternions' parts that tie within 1e-12, so the smaller the angle, the further apart two axes can be and still tie. A round object's axis is square to its round axis, and is the same for all poses.
+- Its axis is chosen from every least turn between any equivalents of the two poses, as rule 1 needs. So the turn may start from an equivalent of the first pose, and not from the one that was given. A half turn's axis can point either way. The turn from the second pose to the first isn't a choice.
+- Of those axes, the one with the largest x, then y, then z is chosen. As for other ties, it's the quaternions' parts that tie within 1e-12, so the smaller the angle, the further apart two axes can be and still tie. A symmetry that rounded generators have tilted is taken as it is, so its x's may not tie. A round object's axis is square to its round axis, and is the same for all poses.
 - A quaternion is given with the sign that makes w positive, or for a half turn, the first of x, y and z that isn't zero.
 - `rotations()` starts with the identity. A generator that's within the tolerance of the identity adds nothing.
 - "Few sides" is the square root of 0.1 / `tolerance`, and at least 6. That's 100 by default.

@@ -61,6 +61,7 @@ If your generators are exact, pass `Limits { tolerance: 1e-12 }`. That refuses n
 | `rotations()` | Each of the symmetry's rotations once, or none if it's round. |
 | `distance(a, b)` | The smallest angle between any equivalents of the two. |
 | `least_turn(from, to)` | The smallest turn, about the world's axes, for which `turn.times(from)` looks like `to`. |
+| `least_own_turn(from, to)` | The smallest turn as an `angle`, and an `axis` in the object's own axes. The axis is none if the poses look the same. |
 | `standard(pose)` | The equivalent that's the smallest turn from the identity. |
 | `average(poses)` | The orientation with the least sum of squared distances to them, and its `spread`, which is the root mean square of those distances. It's none for an empty list. |
 | `groups(poses, max_gap)` | Lists of positions in `poses`. Two share a group when a chain of poses joins them with no step over `max_gap`, so a group can be wider than that. |
@@ -70,6 +71,37 @@ If your generators are exact, pass `Limits { tolerance: 1e-12 }`. That refuses n
 
 - **Compare poses with `distance`, and not by their standards.** Cubes at 44° and 46° are close, but their standards are 44° and -44°. Any choice of representatives has such a seam. A cone's is at upside down, and near there its standard magnifies rounding errors.
 - **Look at an average's `spread`.** The average is the true best when every pose is within 15° of the first for a cube, 30° for a round object, or in general a sixth of the symmetry's smallest turn. Otherwise it's the best that a search from 64 starts finds. On poses that were wholly random, that missed the best in up to a sixth of trials, with a spread that was up to about 2% too large, and sometimes far from the best orientation. The same goes for a weighted average, counting only the poses that have weight, and so for a cluster's.
+
+## The least turn in the object's own axes
+The boundary between two grains is named by an angle and a direction in the crystal. A cube's twin is 60° about (1, 1, 1), and `least_own_turn` says so however the pair lies in the world.
+
+```stet
+import math { pi }
+import shapes/orientations { Rotation, Symmetry }
+import vectors { vec3 }
+
+fn main() {
+  (x_axis, z_axis) = (vec3(1.0, 0.0, 0.0), vec3(0.0, 0.0, 1.0))
+  cube =
+    Symmetry.generated_by([x_axis, z_axis].map(axis => Rotation.from_axis_angle(axis, pi / 2.0)))
+
+  grain = Rotation.from_axis_angle(vec3(0.0, 1.0, 0.0), F64(25).to_radians())
+  twin = grain.times(Rotation.from_axis_angle(vec3(1.0, 1.0, 1.0), pi / 3.0))
+  turn = cube.least_own_turn(grain, twin)
+  if turn.axis is some(axis) {
+    parts = [axis.x, axis.y, axis.z].map(part => part.to_fixed(3))
+
+    // 60.0 about 0.577, 0.577, 0.577
+    Console.print("{turn.angle.to_degrees().to_fixed(1)} about {parts.join(", ")}")
+  }
+}
+```
+The angle is the `distance`, from 0 to π, and the turn is right-handed about the axis, whose length is 1. If the angle is 1e-12 or less, there's no axis. A symmetry usually leaves a choice of axes, and the one with the largest x, then y, then z is given. So neither equivalent poses nor turning both together changes the answer, except where rounding decides a borderline case.
+
+- **The turn may start from an equivalent of `from`.** Cubes that are 20° apart about (-1, 2, 3) give 20° about (3, 2, 1). To turn `from` itself, use `least_turn`.
+- **The order of the poses matters.** Swapping them reverses each axis that there is to choose from, so (3, 2, 1) becomes (3, 2, -1) for a cube.
+- **A round object always has the same axis,** since it can be spun to suit. That's its own x if it's round about z.
+- **To compare axes with a table, give generators whose axes are exact.** If rounding tilts the symmetry, even by 0.000001, x's that should tie don't, and you can get (3, -1, 2) in place of (3, 2, 1). That names the same boundary.
 
 ## Weights and clusters
 A weight says how much a reading counts, such as its area or its confidence. A reading of weight 0 has no effect on an average, and scaling all weights alike doesn't change one. The weighted calls fail with `InvalidWeights` for a weight that's negative, NaN or infinite, a total that overflows, or the wrong number of weights.
@@ -107,6 +139,8 @@ The reading with the most weight within the radius becomes a center, and all tha
 ## Speed
 For a million cubes on one core, distances take 0.1 s and groups take 1 to 2 s, or up to about 15 s if dense clusters only just miss each other. An average takes under a second if the poses are close together, and about 30 s if they're wholly random. A symmetry of 10,000 rotations is completed in 0.1 s, and one of 100,000 in 8 s. bench/main.stet and the scripts in test/ measure these.
 
+Own turns for a million pairs of cubes take 0.6 s, or 0.9 s for twins and 1.4 s where four turns tie, which bench/own_turns.stet measures. A gear that's within about 1e-9 radians of upside down, but not within rounding, is the slowest pair: up to about 1 ms with 1,000 teeth, and 13 s with 100,000.
+
 Clustering 100,000 cubes on one core takes these times, which bench/clusters.stet measures:
 
 | Readings | Radius | Time |
@@ -124,6 +158,8 @@ The proofs cover calls that return. They stop at sines and arc tangents, so they
 ### Proved
 - **Generators are only refused for a reason that their products show.** Either there are more than the limit, with no two within the tolerance, or they come near to closing but miss by more than 1e-13 radians. That rounded generators are accepted is only tested.
 - **A distance, a least turn and a standard are the smallest** of all that the symmetry's list of rotations gives. A least turn really leads to an equivalent of its goal, and a standard is an equivalent of its pose. "Smallest" compares the cosine of half the angle, to within 2e-11. That's about 6e-11 radians at a right angle, but 0.00002 near zero, where the tests are much tighter. Round objects are only tested.
+- **An own turn's angle is exactly the distance,** and it has no axis just when that's 1e-12 or less.
+- **Its axis is that of a real least turn,** which takes an equivalent of the first pose to an equivalent of the second, and is the smallest by the same measure. Which of those turns is chosen is only tested, and so are reading the axis off its quaternion and a round object's axis.
 - **Replacing either pose with an equivalent changes no distance,** by the same measure and to within 5e-11 (proved.stet). This supposes that the list is a group to within 1e-13, which is only tested. So are round objects.
 - **`groups` puts every pose in exactly one group,** and no group is empty.
 - **Two close poses share a group, and a group is always joined by a chain of close poses.** Here "close" is the straight line between two points, which are the poses' quaternions or their round axes' directions. The k-d tree is proved to find exactly the points within that reach. That a pose's point and the reach agree with `distance` and `max_gap` is only tested.
@@ -132,7 +168,7 @@ The proofs cover calls that return. They stop at sines and arc tangents, so they
 - Weights are refused exactly when one is negative or isn't finite, their total overflows, or their number is wrong. A weighted average is none just when every weight is 0.
 - Products and inverses of rotations follow the quaternions' algebra, to within 1e-13.
 - An axis and angle, a round axis or a quaternion is refused exactly when a number isn't finite or the length is zero. A matrix with a number that isn't finite is refused. An average is none just when there are no poses.
-- No index is out of range, and no integer overflows. The package has eleven `panic` calls of its own, for what should never happen.
+- No index is out of range, and no integer overflows. The package has fourteen `panic` calls of its own, for what should never happen.
 
 ### Checked on every call, with a proof that the check is enough
 - A completed symmetry is within the size limit, starts with the identity, and lists no rotation twice. It has every generator, and every listed rotation times a generator. It has nothing else: each of its other rotations is an earlier one times a generator. All of that is to within the tolerance, and a list that fails it is never returned. Rounded generators can be that near to several symmetries, and picking the one that was meant is only tested.
@@ -143,6 +179,7 @@ These are tested against known answers and plain versions, on ten solids, fine g
 - Each solid has its known size, such as a cube's 24, and its list is exact to within 1e-13.
 - Generators with six decimal places are accepted as described above, as quaternions, as matrices, and with the worst error that six places allow. Gears keep their size at other limits too. Generators that don't close are refused, unless they pass for rounded ones.
 - Distances, least turns and standards are right to within 1e-12 radians, and are the same for equivalent poses, even at ties.
+- Own turns match a plain version that tries every pair of equivalents, even at ties. The angle about the axis is a real turn, and the axis has length 1. Turning both poses together changes neither, and nor do equivalent poses, even at ties, tiny angles and half turns.
 - Groups match trying every pair with `distance`, even at the edge of `max_gap`, and their order is as NOTES.md says.
 - Averages have the least spread, including for poses just inside the limit where that's promised. Equivalent poses change neither an average nor a group.
 - Weighted averages have the least weighted spread. For close poses a weight acts as that many copies. Poses of weight 0, scaled weights and equivalent poses change nothing.
