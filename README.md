@@ -153,22 +153,35 @@ Clustering 100,000 cubes on one core takes these times, which bench/clusters.ste
 A dense cluster's time grows almost with the square of its size, to over a minute for 400,000. A million readings in 500 clusters take about 10 s. A fine gear is far slower, since each of its clusters' averages needs the search.
 
 ## What's proved, and what's tested
-The proofs cover calls that return. They stop at sines and arc tangents, so they're about quaternions, and turning those into angles is only tested.
+The proofs cover calls that return, and they're about the quaternion inside each `Rotation`. Making that from your numbers is only tested, and so is reading an angle, an axis or a matrix from it.
 
 ### Proved
-- **Generators are only refused for a reason that their products show.** Either there are more than the limit, with no two within the tolerance, or they come near to closing but miss by more than 1e-13 radians. That rounded generators are accepted is only tested.
-- **A distance, a least turn and a standard are the smallest** of all that the symmetry's list of rotations gives. A least turn really leads to an equivalent of its goal, and a standard is an equivalent of its pose. "Smallest" compares the cosine of half the angle, to within 2e-11. That's about 6e-11 radians at a right angle, but 0.00002 near zero, where the tests are much tighter. Round objects are only tested.
-- **An own turn's angle is exactly the distance,** and it has no axis just when that's 1e-12 or less.
-- **Its axis is that of a real least turn,** which takes an equivalent of the first pose to an equivalent of the second, and is the smallest by the same measure. Which of those turns is chosen is only tested, and so are reading the axis off its quaternion and a round object's axis.
-- **Replacing either pose with an equivalent changes no distance,** by the same measure and to within 5e-11 (proved.stet). This supposes that the list is a group to within 1e-13, which is only tested. So are round objects.
-- **`groups` puts every pose in exactly one group,** and no group is empty.
-- **Two close poses share a group, and a group is always joined by a chain of close poses.** Here "close" is the straight line between two points, which are the poses' quaternions or their round axes' directions. The k-d tree is proved to find exactly the points within that reach. That a pose's point and the reach agree with `distance` and `max_gap` is only tested.
-- **Every pose is in exactly one cluster or is a stray.**
-- **A cluster has its center, and every member is close to that.** No member is close to an earlier cluster's center, and no stray is close to any center. "Close" is as for groups, with the radius as the reach. Which poses become centers, and when that stops, is only tested.
-- Weights are refused exactly when one is negative or isn't finite, their total overflows, or their number is wrong. A weighted average is none just when every weight is 0.
+**Comparing poses**
+- A distance, a least turn and a standard are the smallest that the symmetry's rotations allow.
+- A least turn leads to an equivalent of its goal, and a standard is an equivalent of its pose.
+- Replacing either pose with an equivalent changes no distance (proved.stet). This supposes that the symmetry's list of rotations is exact to within 1e-13, which is only tested.
+- An own turn's angle is exactly the distance, and it has no axis just when that's 1e-12 or less.
+- An own turn's axis is that of a least turn from an equivalent of the first pose to an equivalent of the second. That it's the one with the largest x, then y, then z is only tested.
+
+For round objects, only the rule about an own turn's angle is proved. The other rules hold to within a margin, which is about 1e-10 radians at a right angle, but grows to 0.00002 near zero. The tests are much tighter there. How ties are broken is only tested.
+
+**Groups and clusters**
+- Every pose is in exactly one group, and no group is empty.
+- Two close poses share a group, and any two in a group are joined by a chain of close poses.
+- Every pose is in exactly one cluster or is a stray.
+- A cluster's center is one of its members, and every member is close to it. No member is close to an earlier cluster's center, and no stray is close to any center.
+
+Here "close" is measured by a shortcut, which compares quaternions or the directions of round axes. That it means the same as a `distance` within `max_gap` or `radius` is only tested. So are which poses become centers, and when clustering stops.
+
+**Refusals and empty answers**
+- Generators are only refused if they make more different rotations than the limit, or if their products miss closing by more than 1e-13 radians. That rounded generators are accepted is only tested.
+- An axis and angle, a round axis or a quaternion is refused exactly when a number isn't finite or the length is zero. A matrix with a number that isn't finite is refused.
+- Weights are refused exactly when one is negative or isn't finite, their total overflows, or their number is wrong.
+- An average is none just when there are no poses, or every weight is 0. Its orientation and spread are only tested.
+
+**Arithmetic**
 - Products and inverses of rotations follow the quaternions' algebra, to within 1e-13.
-- An axis and angle, a round axis or a quaternion is refused exactly when a number isn't finite or the length is zero. A matrix with a number that isn't finite is refused. An average is none just when there are no poses.
-- No index is out of range, and no integer overflows. The package has fourteen `panic` calls of its own, for what should never happen.
+- No index is out of range, and no integer overflows. The package has fourteen `panic` calls of its own, for what should never happen. That they never do isn't proved.
 
 ### Checked on every call, with a proof that the check is enough
 - A completed symmetry is within the size limit, starts with the identity, and lists no rotation twice. It has every generator, and every listed rotation times a generator. It has nothing else: each of its other rotations is an earlier one times a generator. All of that is to within the tolerance, and a list that fails it is never returned. Rounded generators can be that near to several symmetries, and picking the one that was meant is only tested.
