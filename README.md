@@ -70,7 +70,7 @@ If your generators are exact, pass `Limits { tolerance: 1e-12 }`. That refuses n
 | `weighted_clusters(poses, weights, radius, min_weight)` | The same, with a weight for each pose. |
 
 - **Compare poses with `distance`, and not by their standards.** Cubes at 44° and 46° are close, but their standards are 44° and -44°. Any choice of representatives has such a seam. A cone's is at upside down, and near there its standard magnifies rounding errors.
-- **Look at an average's `spread`.** The average is the true best when every pose is within 15° of the first for a cube, 30° for a round object, or in general a sixth of the symmetry's smallest turn. Otherwise it's the best that a search from 64 starts finds. On poses that were wholly random, that missed the best in up to a sixth of trials, with a spread that was up to about 2% too large, and sometimes far from the best orientation. The same goes for a weighted average, counting only the poses that have weight, and so for a cluster's.
+- **Look at an average's `spread`.** The average is the true best when every pose is within 15° of the first for a cube, 30° for a round object, or in general a sixth of the symmetry's smallest turn. Otherwise it's the best that a search from 64 starts finds. On poses that are wholly random, that can miss the best: for cubes, in about one trial in ten with 20 to 50 poses, and in most trials with 1,000. The spread was then up to about 2% too large, and the orientation sometimes far from the best. The same goes for a weighted average, counting only the poses that have weight, and so for a cluster's.
 
 ## The least turn in the object's own axes
 The boundary between two grains is named by an angle and a direction in the crystal. A cube's twin is 60° about (1, 1, 1), and `least_own_turn` says so however the pair lies in the world.
@@ -99,6 +99,7 @@ fn main() {
 The angle is the `distance`, from 0 to π, and the turn is right-handed about the axis, whose length is 1. If the angle is 1e-12 or less, there's no axis. A symmetry usually leaves a choice of axes, and the one with the largest x, then y, then z is given. So neither equivalent poses nor turning both together changes the answer, except where rounding decides a borderline case.
 
 - **The turn may start from an equivalent of `from`.** Cubes that are 20° apart about (-1, 2, 3) give 20° about (3, 2, 1). To turn `from` itself, use `least_turn`.
+- **A measured twin is as often (1, 1, -1) as (1, 1, 1).** The twin is a borderline case, so the least noise decides, even rounding the poses to ten places. Test for both.
 - **The order of the poses matters.** Swapping them reverses each axis that there is to choose from, so (3, 2, 1) becomes (3, 2, -1) for a cube.
 - **A round object always has the same axis,** since it can be spun to suit. That's its own x if it's round about z.
 - **To compare axes with a table, give generators whose axes are exact.** If rounding tilts the symmetry, even by 0.000001, x's that should tie don't, and you can get (3, -1, 2) in place of (3, 2, 1). That names the same boundary.
