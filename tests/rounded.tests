@@ -1,39 +1,15 @@
 // What README.md promises about generators that were rounded to six decimal places.
 
 import math { tau }
-import orientations { DoesNotClose, Limits, Quaternion, Rotation, Symmetry }
+import orientations { DoesNotClose, Limits, Rotation, Symmetry }
 import random
 import vectors { vec3 }
 import ./samples {
-  Solid, any_rotation, any_vector, generators_of, sample_of, tilted, turn, x_axis, y_axis, z_axis,
+  Rounding, Solid, any_rotation, any_vector, generators_of, quaternion, rounded, sample_of, tilted,
+  turn, x_axis, y_axis, z_axis,
 }
-
-// `worst` is as far off as a six-place quaternion can be, when all four parts round by 0.0000005.
-type Rounding = quaternion | matrix | worst
 
 type Picks = List<u8> where it.size <= 8
-
-fn quaternion(w: F64, x: F64, y: F64, z: F64) -> Rotation {
-  Rotation.from_quaternion(Quaternion { w, x, y, z })
-}
-
-fn rounded(exact: Rotation, rounding: Rounding, edit rng: random.Rng) -> Rotation {
-  match rounding {
-    :quaternion => {
-      Quaternion { w, x, y, z } = exact.quaternion()
-      quaternion(w.round_to(6), x.round_to(6), y.round_to(6), z.round_to(6))
-    }
-    :matrix => {
-      var rows = exact.matrix()
-      for edit row in rows {
-        for edit element in row { element = element.round_to(6) }
-      }
-
-      Rotation.from_matrix(rows)
-    }
-    :worst => exact.times(Rotation.from_axis_angle(any_vector(edit rng), 2e-6))
-  }
-}
 
 fn expect_exact_symmetry(generators: [Rotation], size: Int) {
   symmetry = Symmetry.generated_by(generators)

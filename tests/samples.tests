@@ -12,12 +12,37 @@ pub fn turn(axis: Vector, degrees: F64) -> Rotation {
   Rotation.from_axis_angle(axis, degrees.to_radians()) catch e { panic("{e}") }
 }
 
+pub fn quaternion(w: F64, x: F64, y: F64, z: F64) -> Rotation {
+  Rotation.from_quaternion(Quaternion { w, x, y, z })
+}
+
 pub fn any_vector(edit rng: random.Rng) -> Vector { vec3(rng.normal(), rng.normal(), rng.normal()) }
 
 // Every rotation is equally likely.
 pub fn any_rotation(edit rng: random.Rng) -> Rotation {
   parts = Quaternion { w: rng.normal(), x: rng.normal(), y: rng.normal(), z: rng.normal() }
   Rotation.from_quaternion(parts) catch e { panic("{e}") }
+}
+
+// `worst` is as far off as a six-place quaternion can be, when all four parts round by 0.0000005.
+pub type Rounding = quaternion | matrix | worst
+
+pub fn rounded(exact: Rotation, rounding: Rounding, edit rng: random.Rng) -> Rotation {
+  match rounding {
+    :quaternion => {
+      Quaternion { w, x, y, z } = exact.quaternion()
+      quaternion(w.round_to(6), x.round_to(6), y.round_to(6), z.round_to(6))
+    }
+    :matrix => {
+      var rows = exact.matrix()
+      for edit row in rows {
+        for edit element in row { element = element.round_to(6) }
+      }
+
+      Rotation.from_matrix(rows)
+    }
+    :worst => exact.times(Rotation.from_axis_angle(any_vector(edit rng), 2e-6))
+  }
 }
 
 // Whether two rotations give the same four numbers, signs included.
