@@ -30,7 +30,9 @@ None.
 - Of least turns or standards that tie, the one whose quaternion has the largest x, then y, then z is chosen. So a cube at -45° about z has the standard +45°.
 - A least turn in the object's own axes has an angle from 0 to a half turn, and is right-handed about an axis of length 1. It has no axis if the angle is 1e-12 or less.
 - Its axis is chosen from every least turn between any equivalents of the two poses, as rule 1 needs. So the turn may start from an equivalent of the first pose, and not from the one that was given. A half turn's axis can point either way. The turn from the second pose to the first isn't a choice.
-- Of those axes, the one with the largest x, then y, then z is chosen. As for other ties, it's the quaternions' parts that tie within 1e-12, so the smaller the angle, the further apart two axes can be and still tie. A symmetry that rounded generators have tilted is taken as it is, so its x's may not tie. A round object's axis is square to its round axis, and is the same for all poses.
+- Of those axes, the one with the largest x, then y, then z is chosen. As for other ties, it's the quaternions' parts that tie within 1e-12, so the smaller the angle, the further apart two axes can be and still tie. A round object's axis is square to its round axis, and is the same for all poses.
+- Where a symmetry's axis is within 0.0005 radians of x, y or z, it stands in for that in the choice. Parts then also tie if moving the turn's axis by ten times that tilt, and at most 0.00001 radians, would make them equal. The symmetry itself stays tilted, and so does the axis that's given.
+- If two equivalents are equally near under the exact symmetry, a tilt can make one nearer. Only its axes are then a choice, as rule 11 needs, so rounded generators can change the axis there.
 - A quaternion is given with the sign that makes w positive, or for a half turn, the first of x, y and z that isn't zero.
 - `rotations()` starts with the identity. A generator that's within the tolerance of the identity adds nothing.
 - "Few sides" is the square root of 0.1 / `tolerance`, and at least 6. That's 100 by default.

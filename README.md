@@ -102,7 +102,7 @@ The angle is the `distance`, from 0 to π, and the turn is right-handed about th
 - **A measured twin is as often (1, 1, -1) as (1, 1, 1).** The twin is a borderline case, so the least noise decides, even rounding the poses to ten places. Test for both.
 - **The order of the poses matters.** Swapping them reverses each axis that there is to choose from, so (3, 2, 1) becomes (3, 2, -1) for a cube.
 - **A round object always has the same axis,** since it can be spun to suit. That's its own x if it's round about z.
-- **To compare axes with a table, give generators whose axes are exact.** If rounding tilts the symmetry, even by 0.000001, x's that should tie don't, and you can get (3, -1, 2) in place of (3, 2, 1). That names the same boundary.
+- **A tilt of up to 0.0005 radians (0.03°) is put down to rounding.** If one of the symmetry's axes is that near to the object's x, y or z, axes tie as if it were exactly there. So six-place generators give the exact ones' axis, to within their rounding, except in a borderline case, such as a pose that is midway between two equivalents. A larger tilt is taken as meant, and can give (3, -1, 2) in place of (3, 2, 1). That names the same boundary.
 
 ## Weights and clusters
 A weight says how much a reading counts, such as its area or its confidence. A reading of weight 0 has no effect on an average, and scaling all weights alike doesn't change one. The weighted calls fail with `InvalidWeights` for a weight that's negative, NaN or infinite, a total that overflows, or the wrong number of weights.
@@ -194,6 +194,7 @@ These are tested against known answers and plain versions, on ten solids, fine g
 - Generators with six decimal places are accepted as described above, as quaternions, as matrices, and with the worst error that six places allow. Gears keep their size at other limits too. Generators that don't close are refused, unless they pass for rounded ones.
 - Distances, least turns and standards are right to within 1e-12 radians, and are the same for equivalent poses, even at ties.
 - Own turns match a plain version that tries every pair of equivalents, even at ties. The angle about the axis is a real turn, and the axis has length 1. Turning both poses together changes neither, and nor do equivalent poses, even at ties, tiny angles and half turns.
+- Own turns from six-place generators have the exact ones' axis, for prisms with up to 500 sides too.
 - Groups match trying every pair with `distance`, even at the edge of `max_gap`, and their order is as NOTES.md says.
 - Averages have the least spread, including for poses just inside the limit where that's promised. Equivalent poses change neither an average nor a group.
 - Weighted averages have the least weighted spread. For close poses a weight acts as that many copies. Poses of weight 0, scaled weights and equivalent poses change nothing.

@@ -14,6 +14,7 @@ import ./inner/algebra
 import ./inner/candidates { Candidates }
 import ./inner/closure
 import ./inner/finite
+import ./inner/frame { Frame }
 import ./inner/pool { Pool }
 import ./inner/reach
 import ./inner/rotation { Point, rounding }
@@ -62,7 +63,7 @@ DoesNotClose is Shown {
 
 // The turns that leave an object looking the same, in the object's own axes. For each such turn,
 // the orientations `pose` and `pose.times(turn)` are equivalent.
-pub type Symmetry { kind: Kind }
+pub type Symmetry { kind: Kind, frame: Frame = Frame.of([]) }
 
 type Kind = finite(Turns) | round(round.Axis)
 type Turns = List<Rotation> where it.size >= 1
@@ -87,7 +88,7 @@ pub fn Symmetry.generated_by(generators: [Rotation], limits: Limits = Limits {})
   turns = closure.complete(generators, limits.size_limit(), limits.tolerance)
     else fail DoesNotClose { limits }
 
-  Symmetry { kind: :finite(turns) }
+  Symmetry { frame: Frame.of(turns), kind: :finite(turns) }
 }
 
 // The symmetry of an object that looks the same after any turn about `axis`, which is in the
@@ -166,7 +167,8 @@ pub fn Symmetry.least_own_turn(self, from: Rotation, to: Rotation) -> OwnTurn {
   angle = @distance(from, to)
   if angle <= rounding { return OwnTurn { angle, axis: none } }
   axis = match @kind {
-    :finite(turns) => finite.least_own_turn(turns, from, to).axis() else panic("its angle isn't 0")
+    :finite(turns) =>
+      finite.least_own_turn(turns, @frame, from, to).axis() else panic("its angle isn't 0")
     :round(round_axis) => round_axis.own_hinge()
   }
 

@@ -6,7 +6,8 @@
 import math { pi }
 import ./algebra { conjugate, is_within, product }
 import ./alignment
-import ./rotation { Rotation, find_largest, is_before, point, rotate_back, rounding, vector_part }
+import ./frame { Frame }
+import ./rotation { Rotation, is_before, point, rounding, vector_part }
 
 // Returns a rotation whose angle is the distance between two orientations.
 pub fn gap(turns: [Rotation], from: Rotation, to: Rotation) -> Rotation {
@@ -81,7 +82,7 @@ fn turn_to(from: Rotation, to: Rotation, turn: Rotation) -> Rotation {
 // Returns the least turn, about the object's own axes, from any equivalent of `from` to any of
 // `to`. If several are as small, the one whose quaternion has the largest x, then y, then z is
 // chosen.
-pub fn least_own_turn(turns: [Rotation], from: Rotation, to: Rotation) -> Rotation {
+pub fn least_own_turn(turns: [Rotation], frame: Frame, from: Rotation, to: Rotation) -> Rotation {
   require turns.size >= 1
 
   claim is_least(turns, from, to, result) and joins(turns, from, to, result)
@@ -93,8 +94,8 @@ pub fn least_own_turn(turns: [Rotation], from: Rotation, to: Rotation) -> Rotati
   // work.
   is_upside_down = goals.size == turns.size and from.angle_to(goals[0]) >= pi - rounding
   starts = if is_upside_down { turns[..1] } else { turns[..] }
-  rivals = goals.map(goal => own_turn_to(starts, from, goal))
-  best = find_largest(rivals.map(vector_part))
+  rivals = goals.map(goal => own_turn_to(starts, frame, from, goal))
+  best = frame.find_best(rivals.map(vector_part))
   proof is_least_and_joins(turns, from, to, goals[best], rivals[best])
   rivals[best]
 }
@@ -127,13 +128,13 @@ fn nearest_goals(turns: [Rotation], from: Rotation, to: Rotation) -> List<Rotati
 
 // Putting both poses through the same turn of the symmetry keeps the angle between them, and turns
 // the axis back by that turn. Returns the rotation between the pair whose axis is the largest.
-fn own_turn_to(turns: [Rotation], from: Rotation, goal: Rotation) -> Rotation {
+fn own_turn_to(turns: [Rotation], frame: Frame, from: Rotation, goal: Rotation) -> Rotation {
   require turns.size >= 1
 
   claim any turn in turns { is_between(from, goal, turn, result) }
 
   along = vector_part(from.inverse().times(goal))
-  turn = turns[find_largest(turns.map(turn => rotate_back(turn, along)))]
+  turn = turns[frame.find_best_turn(turns, along)]
   (start, end) = (from.times(turn), goal.times(turn))
   found = start.inverse().times(end)
   proof alignment.own_quotient_aligns(

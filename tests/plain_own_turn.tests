@@ -6,8 +6,8 @@ import orientations { OwnTurn, Rotation, Symmetry, Vector }
 import random
 import vectors { vec3 }
 import ./samples {
-  Sample, Shape, Solid, all_shapes, any_rotation, any_vector, sample_of, turn, x_axis, y_axis,
-  z_axis,
+  Sample, Shape, Solid, all_shapes, any_rotation, any_vector, generators_of, rounded, sample_of,
+  turn, x_axis, y_axis, z_axis,
 }
 
 fn plain_own_turn(sample: Sample, from: Rotation, to: Rotation) -> OwnTurn {
@@ -112,6 +112,25 @@ test "an own turn's rules hold at ties" {
     from = any_rotation(edit rng)
     expect_rules_hold(sample, from, from.times(tied), edit rng)
   }
+}
+
+test "an own turn's rules hold at ties that rounded generators have tilted" {
+  var rng = random.new(1)
+  generators = generators_of(each(Solid.all)).map(exact => rounded(exact, :worst, edit rng))
+  symmetry = Symmetry.generated_by(generators)
+  sample = Sample { symmetry, turns: symmetry.rotations() else panic("generators give a list") }
+  for tied in tied_turns() {
+    from = any_rotation(edit rng)
+    expect_rules_hold(sample, from, from.times(tied), edit rng)
+  }
+}
+
+test "with exact generators, an x that's only just the larger wins" {
+  sample = sample_of(:solid(each(Solid.hexagon_prism, Solid.gear)))
+  half_step = 360.0 / F64(sample.turns.size)
+  axis = turn(z_axis, half_step + each(1e-6, -1e-6)).rotate(vec3(1.0, 0.0, each(0.02, -0.02)))
+  (from, to) = (Rotation.identity(), turn(axis, 20.0))
+  expect_same(sample.symmetry.least_own_turn(from, to), plain_own_turn(sample, from, to))
 }
 
 test "an own turn's rules hold just short of a half turn, and just past no turn" {

@@ -37,6 +37,12 @@ test "a tilt that's plainly meant is kept" {
   expect example_axis(prism_spun_by(F64(1).to_radians())) == vec3(0.942, -0.123, -0.312)
 }
 
+test "a tilt is put down to rounding as far as README.md says, and no further" {
+  sign = each(1.0, -1.0)
+  expect example_axis(prism_spun_by(sign * 0.00049)).z == 0.312
+  expect example_axis(prism_spun_by(sign * 0.00051)).z == -sign * 0.312
+}
+
 // One object's symmetry, from exact generators and from rounded ones. `error` is the most that
 // rounding moves its axes, in radians, and is larger for a finer one.
 data Versions { exact: Symmetry, rough: Symmetry, turns: List<Rotation>, error: F64 }
