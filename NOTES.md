@@ -16,6 +16,7 @@ None.
 10. The angle of a least turn in the object's own axes is the distance between the two poses.
 11. That turn is a real one: the object can look like the first pose before it, and like the second after it.
 12. Turning both poses together in the world changes neither its angle nor its axis, except where rounding decides a borderline case.
+13. If the measurements that have weight show only two orientations, no orientation has a smaller spread than their average, beyond rounding.
 
 ## Other rules that a user would notice
 - The size limit is 1,000 rotations, and a caller can change it. It's never more than 1 / tolerance, since finer steps can't be told from errors.
@@ -23,7 +24,7 @@ None.
 - So some generators that don't close pass for rounded ones: about 1.5% of arbitrary angles, and nine in ten of those from 0.36° to 0.5°. A caller with exact generators can refuse those with a tolerance of 1e-12.
 - A step that's too rough to count isn't refused. Past about 1,200 sides, six places can be nearer to 1/(n+1) of a turn than to 1/n, and the nearer is taken without a warning.
 - Two orientations are in one group when a chain of short steps joins them, so a group can be wider than one step.
-- An average has the least sum of squared distances to the measurements, with each square times its weight if there are weights. For scattered poses it's the best that a search finds, with no sign that it may have missed.
+- An average has the least sum of squared distances to the measurements, with each square times its weight if there are weights. For scattered poses that show more than two orientations, it's the best that a search finds, with no sign that it may have missed.
 - `rotate` doesn't check its vector. A NaN in it comes out as a NaN, and a part near 1e308 can come out infinite.
 - Rounding means 1e-12. Turns whose angles are that close tie, and a step that's over `max_gap` by only a few times that still joins a group. The same goes for a cluster's radius. For cones that are nearly opposite, that grows to about 0.000003.
 - A symmetry that's finer than the default limit allows has more rounding: up to about 1e-15 times its size, for a pose that's midway between two equivalents.
@@ -40,6 +41,7 @@ None.
 - A rounded smallest turn gives the number of sides that it's nearest to. That goes up to about 2,000 sides, or 2π / √`tolerance` if that's more. Beyond that, its products have to close.
 - With the default limits, a generator that's off by up to a fifth of the tolerance is accepted on the README's terms. One that's off by more than the tolerance never is, and in between it depends on the others.
 - An average is given as a standard representative. If several are equally good, one is returned, and it doesn't depend on the order of the poses.
+- Measurements show two orientations if each is within 1e-12 of one of the two. Copies that were rounded separately are further apart than that, and get the search.
 - The search for an average takes at most 200 steps from a start, so for poses with almost no center it can stop short of the exact one.
 - A group's members are in order, and groups are in the order of their first members.
 - Weights are refused, with a failure that the caller can handle, if one is negative, NaN or infinite, if their exact total overflows, or if there isn't one for each measurement. A weight of -0 is 0.

@@ -70,7 +70,7 @@ If your generators are exact, pass `Limits { tolerance: 1e-12 }`. That refuses n
 | `weighted_clusters(poses, weights, radius, min_weight)` | The same, with a weight for each pose. |
 
 - **Compare poses with `distance`, and not by their standards.** Cubes at 44° and 46° are close, but their standards are 44° and -44°. Any choice of representatives has such a seam. A cone's is at upside down, and near there its standard magnifies rounding errors.
-- **Look at an average's `spread`.** The average is the true best when every pose is within 15° of the first for a cube, 30° for a round object, or in general a sixth of the symmetry's smallest turn. Otherwise it's the best that a search from 64 starts finds. On poses that are wholly random, that can miss the best: for cubes, in about one trial in ten with 20 to 50 poses, and in most trials with 1,000. The spread was then up to about 2% too large, and the orientation sometimes far from the best. The same goes for a weighted average, counting only the poses that have weight, and so for a cluster's.
+- **Look at an average's `spread`.** The average is the true best when every pose is within 15° of the first for a cube, 30° for a round object, or in general a sixth of the symmetry's smallest turn. It's also the true best when the poses show only two orientations, to within 1e-12 radians, however far apart those are and however often each is repeated. Otherwise it's the best that a search from 64 starts finds. On poses that are wholly random, that can miss the best: for cubes, in about one trial in ten with 20 to 50 poses, and in most trials with 1,000. The spread was then up to about 2% too large, and the orientation sometimes far from the best. The same goes for a weighted average, counting only the poses that have weight, and so for a cluster's.
 
 ## The least turn in the object's own axes
 The boundary between two grains is named by an angle and a direction in the crystal. A cube's twin is 60° about (1, 1, 1), and `least_own_turn` says so however the pair lies in the world.
@@ -197,6 +197,7 @@ These are tested against known answers and plain versions, on ten solids, fine g
 - Own turns from six-place generators have the exact ones' axis, for prisms with up to 500 sides too.
 - Groups match trying every pair with `distance`, even at the edge of `max_gap`, and their order is as NOTES.md says.
 - Averages have the least spread, including for poses just inside the limit where that's promised. Equivalent poses change neither an average nor a group.
+- The average of two orientations is on a least turn between them, as far along as their weights say, in any order and even at ties.
 - Weighted averages have the least weighted spread. For close poses a weight acts as that many copies. Poses of weight 0, scaled weights and equivalent poses change nothing.
 - Clusters match a plain version that measures every pair with `distance` and adds up every total afresh, even with ties, at the edge of the radius, and with weights from 1e-300 to 1e300. That covers their centers and their order.
 - No pose with weight is left a stray if the strays within the radius of it weigh enough for a cluster. A cluster's weight and average are its members'. Equivalent poses change no cluster.

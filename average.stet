@@ -37,7 +37,8 @@ Weighted is Measured {
 // Returns the average, or none if there are no measurements.
 //
 // Widely scattered measurements can have several centers that are each better than anything nearby.
-// The result is then the best that a search finds, which isn't certain to be the best of all.
+// Unless they show just two orientations, the result is then the best that a search finds, which
+// isn't certain to be the best of all.
 pub fn Symmetry.average(self, measurements: [Rotation]) -> Average? {
   claim (result is none) == measurements.is_empty()
 
@@ -78,7 +79,12 @@ fn Symmetry.average_of<M: Measured>(self, measurements: [M]) -> Average? {
   first = (try measurements.first()).pose()
   reach = @single_center_reach()
   is_tight = measurements.all(measured => @distance(first, measured.pose()) < reach)
-  start = if is_tight { first } else { @best_start(measurements) }
+  start = if is_tight {
+    first
+  } else {
+    @center_of_two(first, measurements) else @best_start(measurements)
+  }
+
   center = @descend(start, measurements)
   Average { orientation: @standard(center), spread: @spread(center, measurements) }
 }
@@ -89,6 +95,29 @@ fn Symmetry.average_of<M: Measured>(self, measurements: [M]) -> Average? {
 fn Symmetry.single_center_reach(self) -> F64 {
   smallest_turn = if @kind is :finite(turns) { finite.smallest_turn(turns) } else { pi }
   smallest_turn / 6.0
+}
+
+// Returns the true average if the measurements show `first` and just one other orientation. It's on
+// a least turn from one to the other, as far along as the other's share of the weight.
+fn Symmetry.center_of_two<M: Measured>(self, first: Rotation, measurements: [M]) -> Rotation? {
+  second = try measurements.first_where(measured => @distance(first, measured.pose()) > rounding)
+  var from = Weighted { orientation: first, share: 0.0 }
+  var to = Weighted { orientation: second.pose(), share: 0.0 }
+  for measured in measurements {
+    if @distance(from.pose(), measured.pose()) <= rounding {
+      from.share += measured.weight()
+    } else if @distance(to.pose(), measured.pose()) <= rounding {
+      to.share += measured.weight()
+    } else {
+      return none
+    }
+  }
+
+  // If several turns are least, the end that it starts from decides, so the order mustn't pick
+  // that.
+  if rotation.is_before(@standard(to.pose()), @standard(from.pose())) { swap(edit from, edit to) }
+  whole_turn = rotation.to_vector(@least_turn(from.pose(), to.pose()))
+  rotation.from_vector(whole_turn * (to.share / (from.share + to.share))).times(from.pose())
 }
 
 // Descends from starts that are spread over all orientations, and returns the best end. The starts
