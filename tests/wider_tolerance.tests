@@ -1,7 +1,10 @@
 // What README.md promises about generators when the tolerance is raised.
 
 import orientations { Limits, Rotation, Symmetry }
-import ./samples { quaternion, turn, x_axis, z_axis }
+import random
+import ./samples {
+  Rounding, Solid, any_rotation, generators_of, quaternion, rounded, tilted, turn, x_axis, z_axis,
+}
 
 // Returns none if the generators are refused.
 fn size_of(generators: [Rotation], limits: Limits = Limits {}) -> Int? {
@@ -28,4 +31,40 @@ test "a wider tolerance still finds a coarser symmetry first" {
   two_steps = quaternion(0.995031, 0.0, 0.0, 0.099568)
   expect size_of([two_steps]) == 63
   expect size_of([two_steps], Limits { tolerance: 0.01 }) == 31
+}
+
+// A solid's generators, or any one or two steps of a pyramid or a prism.
+fn any_generators(edit rng: random.Rng) -> List<Rotation> {
+  if rng.below(8) == 0 { return generators_of(Solid.all[rng.below(Solid.all.size)]) }
+  sides = rng.between(1, 130)
+  spins =
+    List.filled_by(rng.between(1, 2), _ => turn(z_axis, 360.0 * F64(rng.below(sides)) / F64(sides)))
+  flip = turn(x_axis, 180.0)
+  match rng.below(3) {
+    0 => spins
+    1 => spins + [flip]
+    else => spins.map(spin => flip.times(spin)) + [flip]
+  }
+}
+
+test "what the default accepts is never refused at a wider tolerance, if it fits" (
+  rounding: Rounding,
+  seed: u32,
+) {
+  var rng = random.new(seed)
+  exact = tilted(any_generators(edit rng), any_rotation(edit rng))
+  generators = exact.map(generator => rounded(generator, rounding, edit rng))
+  size = size_of(generators) else return
+
+  widest = min(1.0 / F64(size), 0.01)
+  for tolerance in [1.000001e-5, 1e-5 * (widest / 1e-5).pow(rng.float()), widest] {
+    limits = Limits { max_size: [size, 1000][rng.below(2)], tolerance }
+    expect size_of(generators, limits) is some(found) and found <= limits.size_limit()
+  }
+}
+
+test "a wider tolerance still has no room for more than 1 / tolerance rotations" {
+  generators = [quaternion(0.976296, 0.0, 0.0, 0.21644), turn(x_axis, 180.0)]
+  expect size_of(generators, Limits { tolerance: 1.0 / 144.0 }) == 144
+  expect size_of(generators, Limits { tolerance: 1.0 / 143.0 }) is none
 }
