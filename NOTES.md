@@ -17,6 +17,7 @@ None.
 11. That turn is a real one: the object can look like the first pose before it, and like the second after it.
 12. Turning both poses together in the world changes neither its angle nor its axis, except where rounding decides a borderline case.
 13. If the measurements that have weight show only two orientations, no orientation has a smaller spread than their average, beyond rounding.
+14. Generators that the default tolerance accepts are never refused at a wider one, if their symmetry fits the size limit.
 
 ## Other rules that a user would notice
 - The size limit is 1,000 rotations, and a caller can change it. It's never more than 1 / tolerance, since finer steps can't be told from errors.
@@ -37,6 +38,7 @@ None.
 - A quaternion is given with the sign that makes w positive, or for a half turn, the first of x, y and z that isn't zero.
 - `rotations()` starts with the identity. A generator that's within the tolerance of the identity adds nothing.
 - "Few sides" is the square root of 0.1 / `tolerance`, and at least 6. That's 100 by default.
+- At a tolerance above the default, generators that don't close on its terms get the default's symmetry, if there is one and it fits.
 - Generators can be within the tolerance of two symmetries, as 1/80 of a turn is of 12/959 at a tolerance of 0.001. One that they give exactly (to 1e-13) wins. Otherwise it's the one that has few sides or was given by its smallest turn.
 - A rounded smallest turn gives the number of sides that it's nearest to. That goes up to about 2,000 sides, or 2π / √`tolerance` if that's more. Beyond that, its products have to close.
 - With the default limits, a generator that's off by up to a fifth of the tolerance is accepted on the README's terms. One that's off by more than the tolerance never is, and in between it depends on the others.

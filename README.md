@@ -52,7 +52,9 @@ Rounded generators give an exact symmetry, which is within the tolerance of each
 
 Several steps of a finer symmetry, such as 113/710 of a turn, need more places: their products have to close to within the tolerance. At six places that turn can't be told from 1 radian, which never closes.
 
-Give a fine gear's step all the places that you have, since a small turn's errors add up. With 1,000 sides and six places, poses that really look the same can be 0.0005 radians apart, and past about 1,200 sides the count can be off by one. Raise the limits only as far as you need, since more angles then pass for a symmetry: 1.5% by default, but 10% with the limits above.
+Give a fine gear's step all the places that you have, since a small turn's errors add up. With 1,000 sides and six places, poses that really look the same can be 0.0005 radians apart, and past about 1,200 sides the count can be off by one. Raise the limits only as far as you need, since more angles then pass for a symmetry: 1.5% by default, but about 14% with the limits above.
+
+Generators that the default tolerance accepts are accepted at any wider one, if their symmetry fits the size limit. But a wider one can find a coarser symmetry that's also near enough, with no warning: 2/63 of a turn at six places gives 63 rotations by default, and 31 at a tolerance of 0.01.
 
 If your generators are exact, pass `Limits { tolerance: 1e-12 }`. That refuses near misses such as 1.3° and 0.37°, which the default takes for rounded steps of gears with 277 and 973 teeth.
 
@@ -191,7 +193,7 @@ Here "close" is measured by a shortcut, which compares quaternions or the direct
 ### Only tested
 These are tested against known answers and plain versions, on ten solids, fine gears, cones and rods:
 - Each solid has its known size, such as a cube's 24, and its list is exact to within 1e-13.
-- Generators with six decimal places are accepted as described above, as quaternions, as matrices, and with the worst error that six places allow. Gears keep their size at other limits too. Generators that don't close are refused, unless they pass for rounded ones.
+- Generators with six decimal places are accepted as described above, as quaternions, as matrices, and with the worst error that six places allow. Gears keep their size at other limits too, and a wider tolerance refuses nothing that the default accepts and that fits. Generators that don't close are refused, unless they pass for rounded ones.
 - Distances, least turns and standards are right to within 1e-12 radians, and are the same for equivalent poses, even at ties.
 - Own turns match a plain version that tries every pair of equivalents, even at ties. The angle about the axis is a real turn, and the axis has length 1. Turning both poses together changes neither, and nor do equivalent poses, even at ties, tiny angles and half turns.
 - Own turns from six-place generators have the exact ones' axis, for prisms with up to 500 sides too.

@@ -86,9 +86,28 @@ pub fn Symmetry.generated_by(generators: [Rotation], limits: Limits = Limits {})
 
   proof rotation.products_return()
   turns = closure.complete(generators, limits.size_limit(), limits.tolerance)
+    else complete_as_default(generators, limits)
     else fail DoesNotClose { limits }
 
   Symmetry { frame: Frame.of(turns), kind: :finite(turns) }
+}
+
+// A wider tolerance takes more near misses for chance, but generators that are as near as the
+// default asks are no likelier to be. So this returns the symmetry that the default finds, if it
+// fits.
+fn complete_as_default(generators: [Rotation], limits: Limits) -> List<Rotation>? {
+  claim if result is some(turns) {
+    turns.size <= limits.max_size and closure.is_complete(turns, generators, limits.tolerance)
+  }
+
+  usual = Limits {}
+  if limits.tolerance <= usual.tolerance { return none }
+
+  // Rough products can outnumber the symmetry's rotations, so they get the default's room at least.
+  room = max(limits.size_limit(), usual.max_size)
+  turns = try closure.complete(generators, room, usual.tolerance)
+  if turns.size > limits.size_limit() { return none }
+  closure.products_among(turns, generators, limits.tolerance)
 }
 
 // The symmetry of an object that looks the same after any turn about `axis`, which is in the

@@ -124,8 +124,7 @@ pub fn products_of(generators: [Rotation], max_size: Size, tolerance: F64) -> Li
 }
 
 // The rough products would put the generators' errors into every distance, so they're only used to
-// recognize the symmetry. This finds the products again, and replaces each with an exact rotation
-// that's within `tolerance`. There may be fewer, since rough ones can miss each other.
+// recognize the symmetry. There may be fewer exact ones, since rough ones can miss each other.
 fn made_exact(rough: [Rotation], generators: [Rotation], tolerance: F64) -> List<Rotation>? {
   require rough.size >= 1
 
@@ -133,13 +132,33 @@ fn made_exact(rough: [Rotation], generators: [Rotation], tolerance: F64) -> List
     turns.size <= rough.size and is_complete(turns, generators, tolerance)
   }
 
+  products_among(
+    fit.tilt_to_match(try ideal.exact_rotations(rough), generators),
+    generators,
+    tolerance,
+  )
+}
+
+// Finds the generators' products, and replaces each with the one of a symmetry's rotations that's
+// within `tolerance`. Returns none if one has no such rotation.
+pub fn products_among(
+  symmetry: [Rotation],
+  generators: [Rotation],
+  tolerance: F64,
+) -> List<Rotation>? {
+  require symmetry.size >= 1
+
+  claim if result is some(turns) {
+    turns.size <= symmetry.size and is_complete(turns, generators, tolerance)
+  }
+
   proof rotation.products_return()
-  exact = fit.tilt_to_match(try ideal.exact_rotations(rough), generators).sorted_by(sort_key)
+  exact = symmetry.sorted_by(sort_key)
   var found: List<Rotation> = [Rotation.identity()], done: Size = 0, hints = Hints()
   while done < found.size {
     invariant are_near_products(found, generators, tolerance) and has_no_repeats(found, tolerance)
     invariant every at in 0..done { lists_products(found, found[at], generators, tolerance) }
-    decreases rough.size - done
+    decreases symmetry.size - done
 
     for tried, generator in generators {
       invariant are_near_products(found, generators, tolerance) and has_no_repeats(found, tolerance)
@@ -150,7 +169,7 @@ fn made_exact(rough: [Rotation], generators: [Rotation], tolerance: F64) -> List
       if find_listed(found, turn, tolerance, edit hints) is some(at) {
         if not is_near(found[at], product, tolerance) { return none }
       } else {
-        if found.size == rough.size { return none }
+        if found.size == symmetry.size { return none }
         found.push(turn)
       }
     }
