@@ -9,17 +9,24 @@ import vectors { vec3 }
 // The slowest case takes about 10 s.
 const time_limit = 45s
 
-type Object = cube
+type Object = cube | lump | cone | rod
 
 // The readings are spread around some grains, with this much `noise` about each axis, in degrees.
 // `digest` is of the centers and members that weighing every reading by itself gives.
-table Case | object: Object | count: Size | grains: Size | noise: F64 | digest: u32 {
-  one_cube | :cube          | 400_000     | 1            | 2.0        | 3_415_147_514
+table Case   | object: Object | count: Size | grains: Size | noise: F64 | digest: u32 {
+  one_cube   | :cube          | 400_000     | 1            | 2.0        | 3_415_147_514
+  sharp_cube | :cube          | 1_000_000   | 1            | 0.7        | 617_900_306
+  two_lumps  | :lump          | 500_000     | 2            | 1.0        | 427_458_829
+  one_cone   | :cone          | 600_000     | 1            | 2.0        | 3_015_455_423
+  one_rod    | :rod           | 600_000     | 1            | 3.0        | 1_193_957_021
 }
 
 fn symmetry_of(object: Object) -> Symmetry {
   (x_axis, z_axis) = (vec3(1.0, 0.0, 0.0), vec3(0.0, 0.0, 1.0))
   match object {
+    :lump => Symmetry.generated_by([])
+    :cone => Symmetry.round(z_axis, :different)
+    :rod => Symmetry.round(z_axis, :alike)
     :cube =>
       Symmetry.generated_by([x_axis, z_axis].map(axis => Rotation.from_axis_angle(axis, pi / 2.0)))
   }
