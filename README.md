@@ -148,12 +148,12 @@ Clustering 100,000 cubes on one core takes these times, which bench/clusters.ste
 
 | Readings | Radius | Time |
 |-|-|-|
-| One dense cluster that's wider than the radius | 3° | 6 s |
+| One dense cluster that's wider than the radius | 3° | 2 s |
 | 500 clusters | 3° | 0.5 s |
-| Only strays | 2° | 0.3 s |
-| Only strays, with a radius that reaches most of them | 45° | 12 s |
+| Only strays | 2° | 0.4 s |
+| Only strays, with a radius that reaches most of them | 45° | 0.3 s |
 
-A dense cluster's time grows almost with the square of its size, to over a minute for 400,000. A million readings in 500 clusters take about 10 s. A fine gear is far slower, since each of its clusters' averages needs the search.
+One grain of 400,000 cubes, with 2° of noise about each axis and a radius of 3°, takes about 11 s, or 5 s for a million with 0.7° of noise. bench/grains.stet measures those. A million readings in 500 clusters take about 5 s. A fine gear is far slower, since each of its clusters' averages needs the search.
 
 ## What's proved, and what's tested
 The proofs cover calls that return, and they're about the quaternion inside each `Rotation`. Making that from your numbers is only tested, and so is reading an angle, an axis or a matrix from it.

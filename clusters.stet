@@ -86,7 +86,7 @@ fn Symmetry.assign(
 
   var centers = List<Int>(), owners = List.filled<Int?>(points.size, none)
   if points.is_empty() { return (centers, owners) }
-  var free = Pool.new(points), candidates = Candidates.new(points, weights)
+  var free = Pool.new(points), candidates = Candidates.new(points, weights, radius)
   loop {
     // What's been taken went to its first center, and the pool has all the rest.
     invariant identical(free.points, points) and steps.is_assigned(centers, owners)
@@ -96,8 +96,7 @@ fn Symmetry.assign(
 
     decreases owners.count(owner => owner is none)
 
-    center = candidates.best(min_weight, (at, tally) => @total(point_at(points, at), radius, tally))
-      else break
+    center = candidates.best(min_weight, point => @lookalikes(point)) else break
     members = @take_neighbors([point_at(points, center)], radius, edit free)
     if not members.has(center) { panic("a center is free, and within any radius of itself") }
     for member in members { candidates.remove(member) }
@@ -153,17 +152,19 @@ fn Symmetry.cluster_of(
   Cluster { center, members, weight: math.exact_sum(shares), average }
 }
 
-// Returns the weight of what `take_neighbors` would take for one pose.
-fn Symmetry.total(self, pose: Point, radius: F64, free: Tally) -> F64 {
-  proved require is_pose(pose)
+// Returns the points that `take_neighbors` would search around for one pose.
+fn Symmetry.lookalikes(self, pose: Point) -> List<Point> {
+  claim every point in result { reach.is_in_range(point) }
 
-  var centers: List<Point> = match @kind {
+  if not [pose.x, pose.y, pose.z, pose.w].all(part => part.abs() <= 20.0) {
+    panic("it's a pose's point, or between some")
+  }
+
+  match @kind {
     :finite(turns) => {
       points = turns.map(turn => rotation.turned(pose, turn))
       points + points.map(point => -point)
     }
     :round(axis) => if axis.ends is :alike { [pose, -pose] } else { [pose] }
   }
-
-  free.weight_near(edit centers, radius)
 }

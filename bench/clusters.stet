@@ -8,7 +8,7 @@ import vectors { vec3 }
 
 const count = 100_000
 
-// The slowest case takes about 10 s.
+// The slowest case takes about 2 s.
 const time_limit = 60s
 
 // The measurements are spread around some grains, with this much `noise` about each axis. The noise

@@ -31,6 +31,11 @@ pub fn Ranking.set(edit self, at: Int, score: F64) {
   }
 }
 
+// Does nothing if the score is that low already.
+pub fn Ranking.lower(edit self, at: Int, score: F64) {
+  if score < @score(at) { @set(at, score) }
+}
+
 // Returns the earliest position whose score is enough. The greatest score has to be, and so does
 // any that's above one that is.
 pub fn Ranking.earliest(self, is_enough: pure fn(F64) -> Bool) -> Int {

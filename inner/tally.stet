@@ -11,6 +11,9 @@ import ./rotation { Point }
 const leaf_size = 256
 const lanes = 8
 
+// Reading a large tree takes longer than testing its points, so nearby searches are made together.
+pub const max_searches = 8
+
 // An id is a position in the list that the tally was made from, and `places` has each one's
 // position along the tree's leaves.
 pub type Tally { root: Node, places: List<Size> }
@@ -21,11 +24,14 @@ type Node { bounds: Bounds, weight: F64, parts: Parts }
 
 // A fork's number is how many points its left branch began with.
 type Parts = leaf(List<Row>) | fork(Size, Node, Node)
+
 type Entry { point: Point, weight: F64, id: Int }
 
 // Points side by side, so that vector instructions can test them together. Spare lanes weigh 0.
 type Row { x: Lanes, y: Lanes, z: Lanes, w: Lanes, weight: Lanes }
 type Lanes = [F64; lanes]
+
+pub data Search { centers: List<Point>, radius: F64 }
 
 pub fn Tally.new(points: [Point], weights: [F64]) -> Tally {
   require points.size >= 1, weights.size == points.size
@@ -39,12 +45,16 @@ pub fn Tally.new(points: [Point], weights: [F64]) -> Tally {
   Tally { root, places }
 }
 
-// Returns the weight of the points that are within `radius` of any center. One that's near several
-// counts once. Reorders the centers as it goes.
-pub fn Tally.weight_near(self, edit centers: [Point], radius: F64) -> F64 {
-  proved require every center in centers { is_in_range(center) }
+// Returns, for each search, the weight of the points that are within its radius of any of its
+// centers. One that's near several counts once. Reorders the centers as it goes.
+pub fn Tally.weights_near(self, edit searches: [Search]) -> [F64; max_searches] {
+  require searches.size <= max_searches
+  proved require are_in_range(searches)
 
-  weigh(@root, edit centers, radius)
+  var counts = [Size(0); max_searches], totals = [0.0; max_searches]
+  for at, search in searches { counts[at] = search.centers.size }
+  weigh(@root, edit searches, counts, edit totals)
+  totals
 }
 
 pub fn Tally.remove(edit self, id: Int) {
@@ -113,40 +123,90 @@ fn clear_weight(edit node: Node, place: Size) {
   node.weight = node.parts.weight()
 }
 
-fn weigh(node: Node, edit centers: [Point], radius: F64) -> F64 {
+// Only the first `counts` of each search's centers can reach the node.
+simd fn weigh(
+  node: Node,
+  edit searches: [Search],
+  counts: [Size; max_searches],
+  edit totals: [F64; max_searches],
+) {
+  require searches.size <= max_searches
+  proved require are_in_range(searches)
+
+  claim are_in_range(searches)
+
+  if node.weight == 0.0 { return }
+  var reaching = [Size(0); max_searches], is_reached = false
+  for at, edit search in searches {
+    if counts[at] == 0 { continue }
+    if counts[at] > search.centers.size { panic("a count is of the search's centers") }
+    count = gather_reaching(node.bounds, edit search.centers[..counts[at]], search.radius) else {
+      totals[at] += node.weight
+      continue
+    }
+
+    if count == 0 { continue }
+    if node.parts is :leaf(rows) {
+      totals[at] += weigh_rows(rows, search.centers[..count], search.radius)
+    }
+
+    (reaching[at], is_reached) = (count, true)
+  }
+
+  // allow(deep-input): this goes no deeper than `build` did.
+  if is_reached and node.parts is :fork(_, left, right) {
+    weigh(left, edit searches, reaching, edit totals)
+    weigh(right, edit searches, reaching, edit totals)
+  }
+}
+
+// Moves the centers that reach a box to the front, and returns how many there are, or none if one
+// covers it all.
+inline fn gather_reaching(bounds: Bounds, edit centers: [Point], radius: F64) -> Size? {
+  proved require is_in_range(bounds.low) and is_in_range(bounds.high)
   proved require every center in centers { is_in_range(center) }
 
   claim every center in centers { is_in_range(center) }
+  claim if result is some(count) { count <= centers.size }
 
-  if node.weight == 0.0 { return 0.0 }
-
-  // The centers that reach this node move to the front.
   var count = 0
   for at in 0..centers.size {
-    if is_beyond(node.bounds, Bounds.at(centers[at]), radius) { continue }
-    if is_covered(node.bounds, centers[at], radius) { return node.weight }
+    if is_beyond(bounds, Bounds.at(centers[at]), radius) { continue }
+    if is_covered(bounds, centers[at], radius) { return none }
     centers.swap(at, count)
     count += 1
   }
 
-  if count == 0 { return 0.0 }
-  match node.parts {
-    :leaf(rows) => weigh_rows(rows, centers[..count], radius)
-
-    // allow(deep-input): this goes no deeper than `build` did.
-    :fork(_, left, right) =>
-      weigh(left, edit centers[..count], radius) + weigh(right, edit centers[..count], radius)
-  }
+  count
 }
 
-simd fn weigh_rows(rows: [Row], centers: [Point], radius: F64) -> F64 {
+inline fn weigh_rows(rows: [Row], centers: [Point], radius: F64) -> F64 {
   var totals = [0.0; lanes]
+
+  // One center is usual, and is faster without the loop over them.
+  if centers is [center] {
+    for row in rows {
+      for lane in 0..lanes {
+        totals[lane] += if is_close(row.point(lane), center, radius) {
+          row.weight[lane]
+        } else {
+          0.0
+        }
+      }
+    }
+
+    return totals.sum()
+  }
+
   for row in rows {
     var near = [0.0; lanes]
     for center in centers {
       for lane in 0..lanes {
-        point = vec4(row.x[lane], row.y[lane], row.z[lane], row.w[lane])
-        near[lane] = if is_close(point, center, radius) { row.weight[lane] } else { near[lane] }
+        near[lane] = if is_close(row.point(lane), center, radius) {
+          row.weight[lane]
+        } else {
+          near[lane]
+        }
       }
     }
 
@@ -154,4 +214,16 @@ simd fn weigh_rows(rows: [Row], centers: [Point], radius: F64) -> F64 {
   }
 
   totals.sum()
+}
+
+inline fn Row.point(self, lane: Int) -> Point {
+  require 0 <= lane < lanes
+
+  vec4(@x[lane], @y[lane], @z[lane], @w[lane])
+}
+
+spec fn are_in_range(searches: [Search]) -> Bool {
+  every search in searches {
+    every center in search.centers { is_in_range(center) }
+  }
 }

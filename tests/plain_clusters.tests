@@ -80,6 +80,18 @@ test "so do those of scans that fill several levels of the trees" {
   expect outline_of(clusters_of(sample.symmetry, scan)) == plain_clusters(sample.symmetry, scan)
 }
 
+test "so do those of one grain that's dense enough to be weighed in patches" {
+  var rng = random.new(each(0..4))
+  sample = sample_of(each(Shape.solid(:cube), Shape.solid(:gear), Shape.rod, Shape.cone))
+
+  // The grain is across a cube's seam, and the radius is a little under or over its own.
+  center = turn(z_axis, 45.0).times(turn(x_axis, 90.0))
+  poses = List.filled_by(500, _ => sample.any_near(center, 6.0, edit rng))
+  radius = F64(2.0 + 5.0 * rng.float()).to_radians()
+  scan = Scan { ..any_scan(sample, poses.size, edit rng), poses, radius }
+  expect outline_of(clusters_of(sample.symmetry, scan)) == plain_clusters(sample.symmetry, scan)
+}
+
 test "no reading is lost, is far from its center, or is left out of a heavy enough cluster" (
   shape: Shape,
   seed: u32,
