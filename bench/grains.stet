@@ -1,7 +1,8 @@
-// Clusters large scans of whole grains, with a radius of 3° and a minimum weight of 1. Exits with 1
-// if an answer has changed or takes too long.
+// Averages large scans of whole grains, or clusters them with a radius of 3° and a minimum weight
+// of
+// 1. Exits with 1 if an answer has changed or takes too long.
 
-import math { pi }
+import math { pi, tau }
 import orientations { Clustering, Quaternion, Rotation, Symmetry }
 import random
 import vectors { vec3 }
@@ -9,16 +10,20 @@ import vectors { vec3 }
 // The slowest case takes about 10 s.
 const time_limit = 45s
 
-type Object = cube | lump | cone | rod
+type Object = cube | lump | cone | rod | gear(Int)
 
 // The readings are spread around some grains, with this much `noise` about each axis, in degrees.
-// `digest` is of the centers and members that weighing every reading by itself gives.
-table Case   | object: Object | count: Size | grains: Size | noise: F64 | digest: u32 {
-  one_cube   | :cube          | 400_000     | 1            | 2.0        | 3_415_147_514
-  sharp_cube | :cube          | 1_000_000   | 1            | 0.7        | 617_900_306
-  two_lumps  | :lump          | 500_000     | 2            | 1.0        | 427_458_829
-  one_cone   | :cone          | 600_000     | 1            | 2.0        | 3_015_455_423
-  one_rod    | :rod           | 600_000     | 1            | 3.0        | 1_193_957_021
+// `digest` is of the centers and members that weighing every reading by itself gives, and is none
+// for an average. `spread` is the total of the spreads that trying each of the symmetry's rotations
+// gives.
+table Case   | object: Object | count: Size | grains: Size | noise: F64 | digest: u32?  | spread: F64 {
+  one_cube   | :cube          | 400_000     | 1            | 2.0        | 3_415_147_514 | 2.032383280210
+  sharp_cube | :cube          | 1_000_000   | 1            | 0.7        | 617_900_306   | 0.210254784634
+  two_lumps  | :lump          | 500_000     | 2            | 1.0        | 427_458_829   | 0.653565896352
+  one_cone   | :cone          | 600_000     | 1            | 2.0        | 3_015_455_423 | 0.468492452163
+  one_rod    | :rod           | 600_000     | 1            | 3.0        | 1_193_957_021 | 0.947955057464
+  gears      | :gear(1000)    | 100_000     | 500          | 0.7        | 523_751_933   | 11.195661965156
+  one_gear   | :gear(1000)    | 100_000     | 1            | 2.0        | none          | 0.049315933016
 }
 
 fn symmetry_of(object: Object) -> Symmetry {
@@ -27,6 +32,7 @@ fn symmetry_of(object: Object) -> Symmetry {
     :lump => Symmetry.generated_by([])
     :cone => Symmetry.round(z_axis, :different)
     :rod => Symmetry.round(z_axis, :alike)
+    :gear(teeth) => Symmetry.generated_by([Rotation.from_axis_angle(z_axis, tau / F64(teeth))])
     :cube =>
       Symmetry.generated_by([x_axis, z_axis].map(axis => Rotation.from_axis_angle(axis, pi / 2.0)))
   }
@@ -56,17 +62,28 @@ fn digest_of(found: Clustering) -> u32 {
   digest
 }
 
-fn is_clustered(case: Case) -> Bool {
+// Returns the digest and the spread, as a case has them.
+fn answer(symmetry: Symmetry, case: Case, poses: [Rotation]) -> (u32?, F64) {
+  if case.digest is none {
+    return (none, symmetry.average(poses)?.spread else F64.nan())
+  }
+
+  found = symmetry.clusters(poses, F64(3).to_radians(), 1.0)
+  (digest_of(found), found.clusters.sum(cluster => cluster.average.spread))
+}
+
+fn passes(case: Case) -> Bool {
   symmetry = symmetry_of(case.object)
   poses = measure(symmetry, case)
   start = Clock.monotonic()
-  found = symmetry.clusters(poses, F64(3).to_radians(), 1.0)
+  (digest, spread) = answer(symmetry, case, poses)
   time = Clock.monotonic() - start
-  digest = digest_of(found)
-  Console.print("{case}: {found.clusters.size} clusters in {time}, with the digest {digest}")
-  digest == case.digest and time <= time_limit
+  Console.print(
+    "{case}: {time}, with the digest {digest else 0} and the spread {spread.to_fixed(12)}"
+  )
+  digest == case.digest and spread <= case.spread + 1e-11 and time <= time_limit
 }
 
 fn main() -> u8 {
-  if Case.all.map(case => is_clustered(case)).has(false) { 1 } else { 0 }
+  if Case.all.map(case => passes(case)).has(false) { 1 } else { 0 }
 }
