@@ -10,7 +10,7 @@ import vectors { vec3 }
 // The slowest case takes about 10 s.
 const time_limit = 45s
 
-type Object = cube | lump | cone | rod | gear(Int)
+type Object = cube | lump | cone | rod | gear(Int) | prism(Int)
 
 // The readings are spread around some grains, with this much `noise` about each axis, in degrees.
 // `digest` is of the centers and members that weighing every reading by itself gives, and is none
@@ -24,6 +24,10 @@ table Case   | object: Object | count: Size | grains: Size | noise: F64 | digest
   one_rod    | :rod           | 600_000     | 1            | 3.0        | 1_193_957_021 | 0.947955057464
   gears      | :gear(1000)    | 100_000     | 500          | 0.7        | 523_751_933   | 11.195661965156
   one_gear   | :gear(1000)    | 100_000     | 1            | 2.0        | none          | 0.049315933016
+  coarser    | :gear(250)     | 100_000     | 200          | 0.7        | 482_669_321   | 4.584475643509
+  prisms     | :prism(499)    | 30_000      | 150          | 0.7        | 358_009_525   | 3.440195664060
+  one_prism  | :prism(500)    | 100_000     | 1            | 2.0        | none          | 0.049499985144
+  scattered  | :gear(999)     | 40_000      | 40_000       | 0.0        | none          | 1.707853395736
 }
 
 fn symmetry_of(object: Object) -> Symmetry {
@@ -33,6 +37,12 @@ fn symmetry_of(object: Object) -> Symmetry {
     :cone => Symmetry.round(z_axis, :different)
     :rod => Symmetry.round(z_axis, :alike)
     :gear(teeth) => Symmetry.generated_by([Rotation.from_axis_angle(z_axis, tau / F64(teeth))])
+
+    // This one leans in its own axes.
+    :prism(sides) => Symmetry.generated_by([
+      Rotation.from_axis_angle(vec3(1.0, 2.0, 2.0), tau / F64(sides)),
+      Rotation.from_axis_angle(vec3(2.0, 1.0, -2.0), pi),
+    ])
     :cube =>
       Symmetry.generated_by([x_axis, z_axis].map(axis => Rotation.from_axis_angle(axis, pi / 2.0)))
   }
