@@ -153,7 +153,9 @@ Clustering 100,000 cubes on one core takes these times, which bench/clusters.ste
 | Only strays | 2° | 0.4 s |
 | Only strays, with a radius that reaches most of them | 45° | 0.3 s |
 
-One grain of 400,000 cubes, with 2° of noise about each axis and a radius of 3°, takes about 11 s, or 5 s for a million with 0.7° of noise. bench/grains.stet measures those. A million readings in 500 clusters take about 5 s. A fine gear is far slower, since each of its clusters' averages needs the search.
+One grain of 400,000 cubes, with 2° of noise about each axis and a radius of 3°, takes about 11 s, or 5 s for a million with 0.7° of noise. A million readings in 500 clusters take about 5 s.
+
+For a gear with 1,000 teeth, clustering 100,000 readings in 500 grains takes about 6 s, since each cluster's average needs the search. Averaging 100,000 readings of one grain takes under 2 s. bench/grains.stet measures those, and the large grains of cubes.
 
 ## What's proved, and what's tested
 The proofs cover calls that return, and they're about the quaternion inside each `Rotation`. Making that from your numbers is only tested, and so is reading an angle, an axis or a matrix from it.
@@ -200,6 +202,7 @@ These are tested against known answers and plain versions, on ten solids, fine g
 - Groups match trying every pair with `distance`, even at the edge of `max_gap`, and their order is as NOTES.md says.
 - Averages have the least spread, including for poses just inside the limit where that's promised. Equivalent poses change neither an average nor a group.
 - The average of two orientations is on a least turn between them, as far along as their weights say, in any order and even at ties.
+- A gear's average takes a shortcut to its least turns, which match those that trying each rotation finds.
 - Weighted averages have the least weighted spread. For close poses a weight acts as that many copies. Poses of weight 0, scaled weights and equivalent poses change nothing.
 - Clusters match a plain version that measures every pair with `distance` and adds up every total afresh, even with ties, at the edge of the radius, and with weights from 1e-300 to 1e300. That covers their centers and their order.
 - No pose with weight is left a stray if the strays within the radius of it weigh enough for a cluster. A cluster's weight and average are its members'. Equivalent poses change no cluster.

@@ -173,9 +173,7 @@ fn Symmetry.descend<M: Measured>(self, start: Rotation, measurements: [M]) -> Ro
   var center = start
   for _ in 0..max_steps {
     var total = vec3(0.0, 0.0, 0.0)
-    for measured in measurements {
-      total += rotation.to_vector(@least_turn(center, measured.pose())) * measured.weight()
-    }
+    @visit_turns(center, measurements, (turn, weight) => { total += turn * weight })
 
     step = total / whole
     center = rotation.from_vector(step).times(center)
@@ -186,11 +184,41 @@ fn Symmetry.descend<M: Measured>(self, start: Rotation, measurements: [M]) -> Ro
 }
 
 fn Symmetry.spread<M: Measured>(self, center: Rotation, measurements: [M]) -> F64 {
-  total = math.sum_of(
-    measurements,
-    measured => @distance(center, measured.pose()).powi(2) * measured.weight(),
-  )
+  var total = 0.0
+  if @gear is none {
+    total = math.sum_of(
+      measurements,
+      measured => @distance(center, measured.pose()).powi(2) * measured.weight(),
+    )
+  } else {
+    @visit_turns(center, measurements, (turn, weight) => {
+      total += turn.length_squared() * weight
+    })
+  }
+
   (total / total_weight(measurements)).sqrt()
+}
+
+// Gives `visit` the least turn to each measurement, as its axis times its angle, and its weight.
+fn Symmetry.visit_turns<M: Measured>(
+  self,
+  center: Rotation,
+  measurements: [M],
+  visit: fn(Vector, F64),
+) {
+  for chunk in measurements.chunks(lanes) {
+    var found: [Vector?; lanes] = [none; lanes]
+    if @gear is some(gear) {
+      var poses = [center; lanes]
+      for lane, measured in chunk { poses[lane] = measured.pose() }
+      found = gear.least_turns(center, poses)
+    }
+
+    for lane, measured in chunk {
+      turn = found[lane] else rotation.to_vector(@least_turn(center, measured.pose()))
+      visit(turn, measured.weight())
+    }
+  }
 }
 
 fn total_weight<M: Measured>(measurements: [M]) -> F64 {

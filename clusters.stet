@@ -96,7 +96,7 @@ fn Symmetry.assign(
 
     decreases owners.count(owner => owner is none)
 
-    center = candidates.best(min_weight, point => @lookalikes(point)) else break
+    center = candidates.best(min_weight, (point, within) => @lookalikes(point, within)) else break
     members = @take_neighbors([point_at(points, center)], radius, edit free)
     if not members.has(center) { panic("a center is free, and within any radius of itself") }
     for member in members { candidates.remove(member) }
@@ -152,8 +152,9 @@ fn Symmetry.cluster_of(
   Cluster { center, members, weight: math.exact_sum(shares), average }
 }
 
-// Returns the points that `take_neighbors` would search around for one pose.
-fn Symmetry.lookalikes(self, pose: Point) -> List<Point> {
+// Returns the points that `take_neighbors` would search around for one pose, but not those that are
+// too far from every standard orientation to take anything.
+fn Symmetry.lookalikes(self, pose: Point, radius: F64) -> List<Point> {
   claim every point in result { reach.is_in_range(point) }
 
   if not [pose.x, pose.y, pose.z, pose.w].all(part => part.abs() <= 20.0) {
@@ -162,8 +163,19 @@ fn Symmetry.lookalikes(self, pose: Point) -> List<Point> {
 
   match @kind {
     :finite(turns) => {
-      points = turns.map(turn => rotation.turned(pose, turn))
-      points + points.map(point => -point)
+      // A standard has the largest w of its equivalents. So if one of those is near the pose, the
+      // standard's w is nearly as large as the pose's, and so is that of any point near it.
+      lowest = pose.w - 2.0 * radius - 100.0 * rounding
+      var points = List<Point>()
+      for turn in turns {
+        invariant every point in points { reach.is_in_range(point) }
+
+        w = rotation.turned(pose, turn).w
+        if w >= lowest { points.push(rotation.turned(pose, turn)) }
+        if -w >= lowest { points.push(-rotation.turned(pose, turn)) }
+      }
+
+      points
     }
     :round(axis) => if axis.ends is :alike { [pose, -pose] } else { [pose] }
   }

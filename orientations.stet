@@ -15,6 +15,7 @@ import ./inner/candidates { Candidates }
 import ./inner/closure
 import ./inner/finite
 import ./inner/frame { Frame }
+import ./inner/gear { Gear, lanes }
 import ./inner/pool { Pool }
 import ./inner/reach
 import ./inner/rotation { Point, rounding }
@@ -62,8 +63,9 @@ DoesNotClose is Shown {
 }
 
 // The turns that leave an object looking the same, in the object's own axes. For each such turn,
-// the orientations `pose` and `pose.times(turn)` are equivalent.
-pub type Symmetry { kind: Kind, frame: Frame = Frame.of([]) }
+// the orientations `pose` and `pose.times(turn)` are equivalent. `frame` and `gear` are worked out
+// from `kind`.
+pub type Symmetry { kind: Kind, frame: Frame = Frame.of([]), gear: Gear? = none }
 
 type Kind = finite(Turns) | round(round.Axis)
 type Turns = List<Rotation> where it.size >= 1
@@ -89,7 +91,7 @@ pub fn Symmetry.generated_by(generators: [Rotation], limits: Limits = Limits {})
     else complete_as_default(generators, limits)
     else fail DoesNotClose { limits }
 
-  Symmetry { frame: Frame.of(turns), kind: :finite(turns) }
+  Symmetry { frame: Frame.of(turns), gear: Gear.of(turns), kind: :finite(turns) }
 }
 
 // A wider tolerance takes more near misses for chance, but generators that are as near as the

@@ -1,6 +1,5 @@
-// Averages large scans of whole grains, or clusters them with a radius of 3° and a minimum weight
-// of
-// 1. Exits with 1 if an answer has changed or takes too long.
+// Averages or clusters large scans of whole grains, with a radius of 3° and a minimum weight of 1.
+// Exits with 1 if an answer has changed or takes too long.
 
 import math { pi, tau }
 import orientations { Clustering, Quaternion, Rotation, Symmetry }

@@ -49,8 +49,13 @@ pub fn Candidates.remove(edit self, id: Int) {
 
 // Returns the earliest candidate whose total equals the greatest, or none if that's under
 // `min_weight`. `lookalikes` lists the places that a point stands for, and its total is of the
-// free points near any of those. Moving the point must move each of them by no more.
-pub fn Candidates.best(edit self, min_weight: F64, lookalikes: fn(Point) -> List<Point>) -> Int? {
+// free points near any of those. Moving the point must move each of them by no more. It may leave
+// out those that have nothing within the radius that it's given.
+pub fn Candidates.best(
+  edit self,
+  min_weight: F64,
+  lookalikes: fn(Point, F64) -> List<Point>,
+) -> Int? {
   var weighed = Set<Int>()
   loop {
     greatest = @limits.greatest()
@@ -70,16 +75,16 @@ fn Candidates.tighten(
   edit self,
   id: Int,
   edit weighed: Set<Int>,
-  lookalikes: fn(Point) -> List<Point>,
+  lookalikes: fn(Point, F64) -> List<Point>,
 ) -> Bool {
   limit = @limits.score(id)
   for batch in @patches.around(id) {
     if not weighed.add(batch) { continue }
     patches = @patches.in_batch(batch)
       .filter(patch => patch.members.any(member => @limits.score(member) > 0.0))
-    var searches = patches.map(patch => Search {
-      centers: lookalikes(patch.center),
-      radius: @radius + patch.radius,
+    var searches = patches.map(patch => {
+      radius = @radius + patch.radius
+      Search { centers: lookalikes(patch.center, radius), radius }
     })
 
     totals = @free.weights_near(edit searches)
@@ -92,7 +97,7 @@ fn Candidates.tighten(
 
   // A sum that has rounded up to infinity leaves the limit at the largest finite number.
   point = @points.get(id) else panic("a candidate is a point")
-  var search = [Search { centers: lookalikes(point), radius: @radius }]
+  var search = [Search { centers: lookalikes(point, @radius), radius: @radius }]
   @limits.lower(id, @free.weights_near(edit search)[0])
   @limits.score(id) < limit
 }

@@ -51,7 +51,12 @@ fn Patches.add(edit self, edit entries: [Entry], outer: [Int], widest: F64) {
 
   if entries.size <= 1 { return }
   var size = 1
-  while size * max_searches < entries.size { size *= max_searches }
+  while size * max_searches < entries.size {
+    decreases entries.size - size
+
+    size *= max_searches
+  }
+
   if size > 1 { arrange(edit entries, size) }
 
   var nest = copy outer

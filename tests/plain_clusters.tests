@@ -92,6 +92,14 @@ test "so do those of one grain that's dense enough to be weighed in patches" {
   expect outline_of(clusters_of(sample.symmetry, scan)) == plain_clusters(sample.symmetry, scan)
 }
 
+test "so do those of a fine gear, even if it's upside down" {
+  var rng = random.new(each(0..12))
+  symmetry = Symmetry.generated_by([turn(z_axis, 360.0 / 200.0)])
+  sample = Sample { symmetry, turns: symmetry.rotations() else panic("generators give a list") }
+  scan = any_scan(sample, 60, edit rng)
+  expect outline_of(clusters_of(symmetry, scan)) == plain_clusters(symmetry, scan)
+}
+
 test "no reading is lost, is far from its center, or is left out of a heavy enough cluster" (
   shape: Shape,
   seed: u32,
