@@ -4,7 +4,6 @@
 // Rounded generators tilt the symmetry, and that mustn't choose among them. Wider ties wouldn't do,
 // since a fine prism's neighboring axes can be closer in x than the tilt makes those.
 
-import hint
 import math { pi }
 import vectors { vec3 }
 import ./rotation { Rotation, Vector, find_largest, rotate_back, rounding }
@@ -59,8 +58,7 @@ pub fn Frame.find_best(self, rivals: [Vector]) -> Int {
   @find_best_with(rivals, (a, b, _) => (rivals[a] - rivals[b]).length())
 }
 
-// `leverage` is how far two rivals' parts can move apart for each radian of slack, which is up
-// to 2.
+// `leverage` is how far two rivals' parts can move apart for each radian of slack. It's at most 2.
 fn Frame.find_best_with(self, rivals: [Vector], leverage: pure fn(Int, Int, Vector) -> F64) -> Int {
   require rivals.size >= 1
 
@@ -71,13 +69,13 @@ fn Frame.find_best_with(self, rivals: [Vector], leverage: pure fn(Int, Int, Vect
   for direction in @directions {
     invariant every at in tied { 0 <= at < rivals.size }
 
+    if tied.size == 1 { break }
     top = tied.max_by(at => rivals[at].dot(direction)) else panic("the largest ties with itself")
-    tied.retain(at => {
-      lead = (rivals[top] - rivals[at]).dot(direction) - rounding
-      if lead <= 0.0 or lead > 2.0 * @slack { return lead <= 0.0 }
-      hint.cold_path()
-      lead <= @slack * leverage(top, at, direction)
-    })
+    lowest = rivals[top].dot(direction) - rounding
+
+    // The first test only saves working out most of the leverages.
+    tied.retain(at => rivals[at].dot(direction) >= lowest - 2.0 * @slack)
+    tied.retain(at => rivals[at].dot(direction) >= lowest - @slack * leverage(top, at, direction))
   }
 
   // Those that are left can differ by the slack, and rounding mustn't choose among them either.
