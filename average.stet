@@ -113,8 +113,7 @@ fn Symmetry.center_of_two<M: Measured>(self, first: Rotation, measurements: [M])
     }
   }
 
-  // If several turns are least, the end that it starts from decides, so the order mustn't pick
-  // that.
+  // If several turns are least, the starting end decides, so the order mustn't choose that.
   if rotation.is_before(@standard(to.pose()), @standard(from.pose())) { swap(edit from, edit to) }
   whole_turn = rotation.to_vector(@least_turn(from.pose(), to.pose()))
   rotation.from_vector(whole_turn * (to.share / (from.share + to.share))).times(from.pose())

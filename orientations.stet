@@ -94,9 +94,9 @@ pub fn Symmetry.generated_by(generators: [Rotation], limits: Limits = Limits {})
   Symmetry { frame: Frame.of(turns), gear: Gear.of(turns), kind: :finite(turns) }
 }
 
-// A wider tolerance takes more near misses for chance, but generators that are as near as the
-// default asks are no likelier to be. So this returns the symmetry that the default finds, if it
-// fits.
+// Returns the symmetry that the default tolerance finds, if the caller's is wider and it fits. A
+// wider one puts more near misses down to chance, but that's no reason to doubt those that are as
+// near as the default asks.
 fn complete_as_default(generators: [Rotation], limits: Limits) -> List<Rotation>? {
   claim if result is some(turns) {
     turns.size <= limits.max_size and closure.is_complete(turns, generators, limits.tolerance)
