@@ -58,6 +58,7 @@ fn by_products(generators: [Rotation], max_size: Size, tolerance: F64) -> List<R
 
   // Products that close exactly are a symmetry as they are. No such case is known to get here,
   // but this keeps a slip in the geometry, which isn't proved, from refusing exact generators.
+  proof products_are_near(rough, generators, tolerance)
   if closes_exactly(rough, generators, tolerance) { rough } else { none }
 }
 
@@ -331,4 +332,13 @@ spec fn has_no_repeats(turns: [Rotation], tolerance: F64) -> Bool {
 
 spec fn lists(turns: [Rotation], wanted: Rotation, tolerance: F64) -> Bool {
   any turn in turns { is_near(turn, wanted, tolerance) }
+}
+
+proof fn products_are_near(turns: [Rotation], generators: [Rotation], tolerance: F64) {
+  require are_products(turns, generators), tolerance >= rounding
+
+  claim are_near_products(turns, generators, tolerance)
+
+  rotation.products_return()
+  prove every turn in turns { is_near(turn, turn, tolerance) }
 }

@@ -72,10 +72,17 @@ fn Frame.find_best_with(self, rivals: [Vector], leverage: pure fn(Int, Int, Vect
     if tied.size == 1 { break }
     top = tied.max_by(at => rivals[at].dot(direction)) else panic("the largest ties with itself")
     lowest = rivals[top].dot(direction) - rounding
+    var kept = List<Int>()
+    for at in tied {
+      invariant every each_one in kept { 0 <= each_one < rivals.size }
 
-    // The first test only saves working out most of the leverages.
-    tied.retain(at => rivals[at].dot(direction) >= lowest - 2.0 * @slack)
-    tied.retain(at => rivals[at].dot(direction) >= lowest - @slack * leverage(top, at, direction))
+      // The first test only saves working out most of the leverages.
+      part = rivals[at].dot(direction)
+      if part < lowest - 2.0 * @slack { continue }
+      if part >= lowest - @slack * leverage(top, at, direction) { kept.push(at) }
+    }
+
+    tied = kept
   }
 
   // Those that are left can differ by the slack, and rounding mustn't choose among them either.
