@@ -339,6 +339,5 @@ proof fn products_are_near(turns: [Rotation], generators: [Rotation], tolerance:
 
   claim are_near_products(turns, generators, tolerance)
 
-  rotation.products_return()
   prove every turn in turns { is_near(turn, turn, tolerance) }
 }

@@ -67,15 +67,11 @@ fn Frame.find_best_with(self, rivals: [Vector], leverage: pure fn(Int, Int, Vect
   if @slack <= rounding or rivals.size == 1 { return find_largest(rivals) }
   var tied = List.filled_by(rivals.size, at => at)
   for direction in @directions {
-    invariant every at in tied { 0 <= at < rivals.size }
-
     if tied.size == 1 { break }
     top = tied.max_by(at => rivals[at].dot(direction)) else panic("the largest ties with itself")
     lowest = rivals[top].dot(direction) - rounding
     var kept = List<Int>()
     for at in tied {
-      invariant every each_one in kept { 0 <= each_one < rivals.size }
-
       // The first test only saves working out most of the leverages.
       part = rivals[at].dot(direction)
       if part < lowest - 2.0 * @slack { continue }
