@@ -153,7 +153,7 @@ Clustering 100,000 cubes on one core takes these times, which bench/clusters.ste
 | Only strays | 2° | 0.4 s |
 | Only strays, with a radius that reaches most of them | 45° | 0.3 s |
 
-One grain of 400,000 cubes, with 2° of noise about each axis and a radius of 3°, takes about 11 s, or 5 s for a million with 0.7° of noise. A million readings in 500 clusters take about 5 s.
+One grain of 400,000 cubes, with 2° of noise about each axis and a radius of 3°, takes about 11 s. That still grows faster than the grain's size, to about a minute for a million, though a million with 0.7° of noise take 5 s. A million readings in 500 clusters take about 5 s.
 
 For a gear with 1,000 teeth, clustering 100,000 readings in 500 grains takes about 6 s, since each cluster's average needs the search. Averaging 100,000 readings of one grain takes under 2 s. bench/grains.stet measures those, and the large grains of cubes.
 
