@@ -71,6 +71,17 @@ test "ten tenths that look the same reach a minimum of 1, at a radius of 0" {
   expect_clusters(found, [(0, List.filled_by(10, at => at), 1.0, 0.0, 0.0)], [])
 }
 
+test "one reading is a cluster, at a radius and a minimum of 0" {
+  expect_clusters(of_weighted_cubes([0.0], [7.92], 0.0, 0.0), [(0, [0], 7.92, 0.0, 0.0)], [])
+}
+
+test "readings on both sides of a seam are one cluster, and an infinite radius adds the stray" {
+  poses = about_z([44.0, 46.0, 135.0, 10.0])
+  expect_clusters(of_cubes(poses, 3.0, 2.0), [(0, [0, 1, 2], 3.0, 45.0, 0.816)], [3])
+  found = of_cubes(poses, F64.infinity(), 2.0)
+  expect_clusters(found, [(0, [0, 1, 2, 3], 4.0, 36.25, 15.172)], [])
+}
+
 test "no readings make no clusters and no strays" {
   symmetry = sample_of(each(all_shapes())).symmetry
   expect_clusters(symmetry.clusters([], 0.0, 1.0), [], [])
