@@ -1,0 +1,21 @@
+// Has `stet prove` cover the inner modules' `pub` functions for any caller, as `stet add` does.
+//
+// Otherwise one that takes a closure is only proved for those that the package passes. That can
+// pass here and fail for every user. So import each inner module, and call nothing.
+
+import ./algebra
+import ./alignment
+import ./candidates
+import ./closure
+import ./finite
+import ./fit
+import ./frame
+import ./gear
+import ./ideal
+import ./patches
+import ./pool
+import ./ranking
+import ./reach
+import ./rotation
+import ./round
+import ./tally
