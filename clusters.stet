@@ -96,7 +96,7 @@ fn Symmetry.assign(
 
     decreases owners.count(owner => owner is none)
 
-    center = candidates.best(min_weight, (point, within) => @lookalikes(point, within)) else break
+    center = candidates.best(min_weight, @kind) else break
     members = @take_neighbors([point_at(points, center)], radius, edit free)
     if not members.has(center) { panic("a center is free, and within any radius of itself") }
     for member in members { candidates.remove(member) }
@@ -150,33 +150,4 @@ fn Symmetry.cluster_of(
   (poses, shares) = (members.map(at => measurements[at]), members.map(at => weights[at]))
   average = @average_of(with_weights(poses, shares)) else panic("a center has weight")
   Cluster { center, members, weight: math.exact_sum(shares), average }
-}
-
-// Returns the points that `take_neighbors` would search around for one pose, but not those that are
-// too far from every standard orientation to take anything.
-fn Symmetry.lookalikes(self, pose: Point, radius: F64) -> List<Point> {
-  claim every point in result { reach.is_in_range(point) }
-
-  if not [pose.x, pose.y, pose.z, pose.w].all(part => part.abs() <= 20.0) {
-    panic("it's a pose's point, or between some")
-  }
-
-  match @kind {
-    :finite(turns) => {
-      // A standard has the largest w of its equivalents. So if one of those is near the pose, the
-      // standard's w is nearly as large as the pose's, and so is that of any point near it.
-      lowest = pose.w - 2.0 * radius - 100.0 * rounding
-      var points = List<Point>()
-      for turn in turns {
-        invariant every point in points { reach.is_in_range(point) }
-
-        w = rotation.turned(pose, turn).w
-        if w >= lowest { points.push(rotation.turned(pose, turn)) }
-        if -w >= lowest { points.push(-rotation.turned(pose, turn)) }
-      }
-
-      points
-    }
-    :round(axis) => if axis.ends is :alike { [pose, -pose] } else { [pose] }
-  }
 }

@@ -16,6 +16,7 @@ import ./inner/closure
 import ./inner/finite
 import ./inner/frame { Frame }
 import ./inner/gear { Gear, lanes }
+import ./inner/kind { Kind }
 import ./inner/pool { Pool }
 import ./inner/reach
 import ./inner/rotation { Point, rounding }
@@ -66,9 +67,6 @@ DoesNotClose is Shown {
 // the orientations `pose` and `pose.times(turn)` are equivalent. `frame` and `gear` are worked out
 // from `kind`.
 pub type Symmetry { kind: Kind, frame: Frame = Frame.of([]), gear: Gear? = none }
-
-type Kind = finite(Turns) | round(round.Axis)
-type Turns = List<Rotation> where it.size >= 1
 
 // Completes the symmetry that the generators make. With none, the object has no symmetry.
 // Generators that are slightly off still give a symmetry that's exact, apart from rounding.

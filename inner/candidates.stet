@@ -4,6 +4,7 @@
 // again once that limit is high enough to decide the choice. Even then, the weight around a whole
 // patch of neighbors is tried first, since that's a limit for each of them.
 
+import ./kind { Kind }
 import ./patches { Patches }
 import ./ranking { Ranking }
 import ./reach { is_in_range }
@@ -48,14 +49,8 @@ pub fn Candidates.remove(edit self, id: Int) {
 }
 
 // Returns the earliest candidate whose total equals the greatest, or none if that's under
-// `min_weight`. `lookalikes` lists the places that a point stands for, and its total is of the
-// free points near any of those. Moving the point must move each of them by no more. It may leave
-// out those that have nothing within the radius that it's given.
-pub fn Candidates.best(
-  edit self,
-  min_weight: F64,
-  lookalikes: fn(Point, F64) -> List<Point>,
-) -> Int? {
+// `min_weight`. A point's total is of the free points near any of its lookalikes.
+pub fn Candidates.best(edit self, min_weight: F64, symmetry: Kind) -> Int? {
   var weighed = Set<Int>()
   loop {
     greatest = @limits.greatest()
@@ -63,20 +58,15 @@ pub fn Candidates.best(
 
     // The greatest limit has to be a real total before anything can be said to tie with it.
     top = @limits.earliest(limit => limit >= greatest)
-    if @tighten(top, edit weighed, lookalikes) { continue }
+    if @tighten(top, edit weighed, symmetry) { continue }
     first = @limits.earliest(limit => is_at_least(limit, greatest))
-    if first == top or not @tighten(first, edit weighed, lookalikes) { return first }
+    if first == top or not @tighten(first, edit weighed, symmetry) { return first }
   }
 }
 
 // Lowers a candidate's limit, or returns false if that's its total already. `weighed` has the
 // batches that have been weighed since a point was last removed.
-fn Candidates.tighten(
-  edit self,
-  id: Int,
-  edit weighed: Set<Int>,
-  lookalikes: fn(Point, F64) -> List<Point>,
-) -> Bool {
+fn Candidates.tighten(edit self, id: Int, edit weighed: Set<Int>, symmetry: Kind) -> Bool {
   limit = @limits.score(id)
   for batch in @patches.around(id) {
     if not weighed.add(batch) { continue }
@@ -84,7 +74,7 @@ fn Candidates.tighten(
       .filter(patch => patch.members.any(member => @limits.score(member) > 0.0))
     var searches = patches.map(patch => {
       radius = @radius + patch.radius
-      Search { centers: lookalikes(patch.center, radius), radius }
+      Search { centers: symmetry.lookalikes(patch.center, radius), radius }
     })
 
     totals = @free.weights_near(edit searches)
@@ -97,7 +87,7 @@ fn Candidates.tighten(
 
   // A sum that has rounded up to infinity leaves the limit at the largest finite number.
   point = @points.get(id) else panic("a candidate is a point")
-  var search = [Search { centers: lookalikes(point, @radius), radius: @radius }]
+  var search = [Search { centers: symmetry.lookalikes(point, @radius), radius: @radius }]
   @limits.lower(id, @free.weights_near(edit search)[0])
   @limits.score(id) < limit
 }

@@ -12,6 +12,7 @@ import ./fit
 import ./frame
 import ./gear
 import ./ideal
+import ./kind
 import ./patches
 import ./pool
 import ./ranking

@@ -1,0 +1,37 @@
+// The two kinds of symmetry, and the points that stand for a pose under each.
+
+import ./reach { is_in_range }
+import ./rotation { Point, Rotation, rounding }
+import ./round
+
+pub type Kind = finite(Turns) | round(round.Axis)
+pub type Turns = List<Rotation> where it.size >= 1
+
+// Returns the points that `take_neighbors` would search around for one pose, but not those that are
+// too far from every standard orientation to take anything. Moving the pose moves each by no more.
+pub fn Kind.lookalikes(self, pose: Point, radius: F64) -> List<Point> {
+  claim every point in result { is_in_range(point) }
+
+  if not [pose.x, pose.y, pose.z, pose.w].all(part => part.abs() <= 20.0) {
+    panic("it's a pose's point, or between some")
+  }
+
+  match self {
+    :finite(turns) => {
+      // A standard has the largest w of its equivalents. So if one of those is near the pose, the
+      // standard's w is nearly as large as the pose's, and so is that of any point near it.
+      lowest = pose.w - 2.0 * radius - 100.0 * rounding
+      var points = List<Point>()
+      for turn in turns {
+        invariant every point in points { is_in_range(point) }
+
+        w = rotation.turned(pose, turn).w
+        if w >= lowest { points.push(rotation.turned(pose, turn)) }
+        if -w >= lowest { points.push(-rotation.turned(pose, turn)) }
+      }
+
+      points
+    }
+    :round(axis) => if axis.ends is :alike { [pose, -pose] } else { [pose] }
+  }
+}
