@@ -18,6 +18,8 @@ None.
 12. Turning both poses together in the world changes neither its angle nor its axis, except where rounding decides a borderline case.
 13. If the measurements that have weight show only two orientations, no orientation has a smaller spread than their average, beyond rounding.
 14. Generators that the default tolerance accepts are never refused at a wider one, if their symmetry fits the size limit.
+15. Following README.md from an empty program works at every step, with no warning that the package isn't proved.
+16. Every point that clustering searches around is in range, so none stops the caller's program.
 
 ## Other rules that a user would notice
 - The size limit is 1,000 rotations, and a caller can change it. It's never more than 1 / tolerance, since finer steps can't be told from errors.
