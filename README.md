@@ -186,7 +186,8 @@ Here "close" is measured by a shortcut, which compares quaternions or the direct
 
 **Arithmetic**
 - Products and inverses of rotations follow the quaternions' algebra, to within 1e-13.
-- No index is out of range, and no integer overflows. The package has 24 `panic` calls of its own, for what should never happen. That they never do isn't proved.
+- Every point that clustering searches around is in range: it's finite, and small enough for the proofs about rounding. Nothing has to check that while your program runs.
+- No index is out of range, and no integer overflows. The package has 23 `panic` calls of its own, for what should never happen. That they never do isn't proved.
 
 ### Checked on every call, with a proof that the check is enough
 - A completed symmetry is within the size limit, starts with the identity, and lists no rotation twice. It has every generator, and every listed rotation times a generator. It has nothing else: each of its other rotations is an earlier one times a generator. All of that is to within the tolerance, and a list that fails it is never returned. Rounded generators can be that near to several symmetries, and picking the one that was meant is only tested.

@@ -72,14 +72,6 @@ spec fn is_step_by(turns: [Rotation], pose: Point, point: Point, radius: F64) ->
   }
 }
 
-// A pose's point has a length of 1. This only says enough to keep its equivalents in range.
-spec fn is_pose(point: Point) -> Bool {
-  point.x.abs() <= 20.0
-    and point.y.abs() <= 20.0
-    and point.z.abs() <= 20.0
-    and point.w.abs() <= 20.0
-}
-
 spec fn share_a_group(groups: [List<Int>], a: Int, b: Int) -> Bool {
   any group in groups { group.has(a) and group.has(b) }
 }

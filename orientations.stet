@@ -18,7 +18,7 @@ import ./inner/frame { Frame }
 import ./inner/gear { Gear, lanes }
 import ./inner/kind { Kind }
 import ./inner/pool { Pool }
-import ./inner/reach
+import ./inner/reach { is_pose }
 import ./inner/rotation { Point, rounding }
 import ./inner/round
 import ./inner/tally { Tally }

@@ -7,7 +7,7 @@
 import ./kind { Kind }
 import ./patches { Patches }
 import ./ranking { Ranking }
-import ./reach { is_in_range }
+import ./reach { is_pose }
 import ./rotation { Point }
 import ./tally { Search, Tally }
 
@@ -25,11 +25,12 @@ pub type Candidates {
   limits: Ranking,
   patches: Patches,
 }
+  claim every point in @points { is_pose(point) }
 
 // Each point that weighs more than 0 is a candidate. The weights' exact total has to be finite.
 pub fn Candidates.new(points: [Point], weights: [F64], radius: F64) -> Candidates {
   require points.size >= 1, weights.size == points.size
-  proved require every point in points { is_in_range(point) }
+  proved require every point in points { is_pose(point) }
 
   limits = weights.map(weight => if weight > 0.0 { F64.max_value() } else { 0.0 })
   patches = Patches.new(points, widest_batch * radius)

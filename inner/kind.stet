@@ -1,6 +1,6 @@
 // The two kinds of symmetry, and the points that stand for a pose under each.
 
-import ./reach { is_in_range }
+import ./reach { is_in_range, is_pose }
 import ./rotation { Point, Rotation, rounding }
 import ./round
 
@@ -10,11 +10,9 @@ pub type Turns = List<Rotation> where it.size >= 1
 // Returns the points that `take_neighbors` would search around for one pose, but not those that are
 // too far from every standard orientation to take anything. Moving the pose moves each by no more.
 pub fn Kind.lookalikes(self, pose: Point, radius: F64) -> List<Point> {
-  claim every point in result { is_in_range(point) }
+  proved require is_pose(pose)
 
-  if not [pose.x, pose.y, pose.z, pose.w].all(part => part.abs() <= 20.0) {
-    panic("it's a pose's point, or between some")
-  }
+  claim every point in result { is_in_range(point) }
 
   match self {
     :finite(turns) => {

@@ -1,12 +1,17 @@
 // Gathers points into nested patches of neighbors, so that one search can stand for many.
 
 import sorted
-import ./reach { bounds_of, is_in_range }
+import ./reach { bounds_of, is_pose }
 import ./rotation { Point, rounding }
 import ./tally { max_searches }
 
 // Each member is within `radius` of `center`. A member is a position in the list of points.
-pub data Patch { members: List<Int>, center: Point, radius: F64 }
+pub type Patch {
+  pub readonly members: List<Int>,
+  pub readonly center: Point,
+  pub readonly radius: F64,
+}
+  claim is_pose(@center)
 
 // Patches that are side by side. `nest` has the positions of the batches that hold all of them,
 // from the largest down to this one.
@@ -16,11 +21,11 @@ type Batch { patches: List<Patch>, nest: List<Int> } where patches.size <= max_s
 pub type Patches { batches: List<Batch>, innermost: List<Int?> }
 
 type Entry { point: Point, id: Int }
-  claim is_in_range(@point)
+  claim is_pose(@point)
 
 // Points only share a batch if they're all within `widest` of its middle.
 pub fn Patches.new(points: [Point], widest: F64) -> Patches {
-  proved require every point in points { is_in_range(point) }
+  proved require every point in points { is_pose(point) }
 
   var patches = Patches { batches: [], innermost: List.filled<Int?>(points.size, none) }
   var entries = List.filled_by(points.size, id => Entry { point: points[id], id })
@@ -104,6 +109,8 @@ fn patch_of(entries: [Entry]) -> Patch {
 // Returns the middle of the entries' box, and how far the farthest is from that.
 fn enclose(entries: [Entry]) -> (Point, F64) {
   require entries.size >= 1
+
+  claim is_pose(result.0)
 
   bounds = bounds_of(entries, entry => entry.point)
   center = (bounds.low + bounds.high) / 2.0

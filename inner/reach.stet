@@ -19,11 +19,15 @@ pub fn bounds_of<T>(items: [T], point_of: pure fn(T) -> Point) -> Bounds {
 
   claim is_in_range(result.low) and is_in_range(result.high)
   claim every item in items { is_inside(point_of(item), result) }
+  claim if every item in items { is_pose(point_of(item)) } {
+    is_pose(result.low) and is_pose(result.high)
+  }
 
   var low = point_of(items[0]), high = low
   for at, item in items {
     invariant is_in_range(low) and is_in_range(high)
     invariant every earlier in items[..at] { is_inside(point_of(earlier), Bounds { low, high }) }
+    invariant if every each in items { is_pose(point_of(each)) } { is_pose(low) and is_pose(high) }
 
     (low, high) = (low.min(point_of(item)), high.max(point_of(item)))
   }
@@ -87,6 +91,15 @@ pub spec fn is_in_range(point: Point) -> Bool {
     and point.y.abs() <= 100.0
     and point.z.abs() <= 100.0
     and point.w.abs() <= 100.0
+}
+
+// Holds of a pose's point, whose length is 1, and of any point between some. It only says enough to
+// keep their equivalents in range.
+pub spec fn is_pose(point: Point) -> Bool {
+  point.x.abs() <= 20.0
+    and point.y.abs() <= 20.0
+    and point.z.abs() <= 20.0
+    and point.w.abs() <= 20.0
 }
 
 proof fn gap_is_no_larger(low: F64, point: F64, high: F64, from: F64, center: F64, to: F64) {
