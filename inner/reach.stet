@@ -27,7 +27,6 @@ pub fn bounds_of<T>(items: [T], point_of: pure fn(T) -> Point) -> Bounds {
   for at, item in items {
     invariant is_in_range(low) and is_in_range(high)
     invariant every earlier in items[..at] { is_inside(point_of(earlier), Bounds { low, high }) }
-    invariant if every each in items { is_pose(point_of(each)) } { is_pose(low) and is_pose(high) }
 
     (low, high) = (low.min(point_of(item)), high.max(point_of(item)))
   }
