@@ -1,7 +1,7 @@
 # orientations
 A Stet package that compares, averages, groups and clusters the orientations of an object that looks the same after certain turns, such as a cube, a prism, a crystal or a round pin. A cube at 1° and a cube at 89° are 2° apart, and their average is 0°.
 
-Add it with `stet add DIR shapes/orientations`, where DIR is this folder. It uses Stet's extra/space.
+Add it with `stet add DIR shapes/orientations`, where DIR is this folder. The first time, that takes a few minutes, since Stet proves the package on your machine. It uses Stet's extra/space.
 
 ```stet
 import math { pi }
@@ -208,3 +208,5 @@ These are tested against known answers and plain versions, on ten solids, fine g
 - Clusters match a plain version that measures every pair with `distance` and adds up every total afresh, even with ties, at the edge of the radius, and with weights from 1e-300 to 1e300. That covers their centers and their order.
 - No pose with weight is left a stray if the strays within the radius of it weigh enough for a cluster. A cluster's weight and average are its members'. Equivalent poses change no cluster.
 - A matrix that mirrors, stretches or shears is refused.
+
+slow/readme.sh adds the package to new programs and libraries, and runs the three examples above. It takes minutes, so run it by hand before you hand out a new version. `stet prove` covers the inner modules for any caller, as adding the package does (inner/proved.stet).
