@@ -65,6 +65,12 @@ test "a rod's ends are alike, and a cone's aren't" {
   expect_clusters(sample_of(:cone).symmetry.clusters(poses, radius, 2.0), [], [0, 1, 2])
 }
 
+test "a six-sided prism's cluster reaches across its seam" {
+  prism = sample_of(:solid(:hexagon_prism)).symmetry
+  found = prism.clusters(about_z([29.0, 31.0, 92.0, 0.0]), F64(2.5).to_radians(), 2.0)
+  expect_clusters(found, [(1, [0, 1, 2], 3.0, -29.333, 1.247)], [3])
+}
+
 test "ten tenths that look the same reach a minimum of 1, at a radius of 0" {
   degrees = List.filled_by(10, at => 90.0 * F64(at))
   found = of_weighted_cubes(degrees, degrees.map(_ => 0.1), 0.0, 1.0)

@@ -1,8 +1,10 @@
 import math { pi }
-import orientations { DoesNotClose, Limits, Rotation, Symmetry, Vector }
+import orientations { DoesNotClose, Limits, MaxSize, Rotation, Symmetry, Tolerance, Vector }
 import random
 import vectors { vec3 }
-import ./samples { Solid, any_rotation, generators_of, tilted, turn, x_axis, y_axis, z_axis }
+import ./samples {
+  Solid, any_rotation, generators_of, refusal_of, tilted, turn, x_axis, y_axis, z_axis,
+}
 
 fn complete(generators: [Rotation], limits: Limits = Limits {}) -> List<Rotation> {
   Symmetry.generated_by(generators, limits).rotations() else panic("generators give a list")
@@ -149,6 +151,23 @@ test "generators that never close are refused" {
 test "a refusal names the limits" {
   expect "{DoesNotClose { limits: Limits { max_size: 23, tolerance: 0.001 } }}"
     == "the generators don't close within 23 rotations (max_size is 23, and tolerance is 0.001)"
+}
+
+test "a size limit is never over 1 / tolerance, and a refusal says so" {
+  limits = Limits { max_size: 5000, tolerance: 0.01 }
+  expect complete([turn(z_axis, 360.0 / 100.0)], limits).size == 100
+  expect refusal_of(() => { _ = complete([turn(z_axis, 360.0 / 101.0)], limits) })
+    == "the generators don't close within 100 rotations (max_size is 5000, and tolerance is 0.01)"
+}
+
+test "a tolerance is from 1e-12 to 0.01" {
+  expect Tolerance.of(each(1e-12, 0.01)) is not none
+  expect Tolerance.of(each(1e-13, 0.02, F64.nan())) is none
+}
+
+test "a size limit is at least 1" {
+  expect MaxSize.of(1) is not none
+  expect MaxSize.of(0) is none
 }
 
 // proved.stet supposes this. An angle of 1e-13 is half that much in a quaternion.

@@ -30,6 +30,12 @@ test "with no symmetry, swapping the poses reverses the axis" {
   expect_turn(lump().least_own_turn(to, from), 20.0, -x_axis)
 }
 
+test "for a cube, swapping the poses turns (3, 2, 1) into (3, 2, -1)" {
+  found = cube().least_own_turn(turn(vec3(3.0, 2.0, 1.0), 20.0), Rotation.identity())
+  expect_turn(found, 20.0, vec3(3.0, 2.0, -1.0))
+  expect found.axis is some(own) and own.map(part => part.round_to(3)) == vec3(0.802, 0.535, -0.267)
+}
+
 test "a pyramid turns the shorter way, and a tie goes to the larger z" {
   expect_turn(pyramid(6).least_own_turn(Rotation.identity(), turn(z_axis, 50.0)), 10.0, -z_axis)
   tied = turn(z_axis, each(30.0, -30.0))

@@ -2,7 +2,7 @@ import math { pi }
 import orientations { Quaternion, Rotation }
 import random
 import vectors { vec3 }
-import ./samples { any_rotation, any_vector, is_same, turn, x_axis, y_axis, z_axis }
+import ./samples { any_rotation, any_vector, is_same, refusal_of, turn, x_axis, y_axis, z_axis }
 
 test "a quarter turn about z takes x to y, however it's written" {
   quarter = each(
@@ -74,6 +74,20 @@ test "a matrix that mirrors, stretches or shears is refused" {
   last_row = each([0.0, 0.0, -1.0], [0.0, 0.0, 1.1], [0.1, 0.0, 1.0], [0.0; 3], [1e300; 3])
   rows = [[1.0, 0.0, 0.0], [0.0, 1.0, 0.0], last_row]
   expect Rotation.from_matrix(rows) fails :not_a_rotation_matrix
+}
+
+test "a matrix may have three places, but may not stretch by a hundredth" {
+  rounded = Rotation.from_matrix([[0.866, -0.5, 0.0], [0.5, 0.866, 0.0], [0.0, 0.0, 1.0]])
+  expect rounded.angle().to_degrees().round_to(1) == 30.0
+  expect rounded.axis() is some(axis) and (axis - z_axis).length() < 1e-15
+
+  stretched = [[1.0, 0.0, 0.0], [0.0, 1.0, 0.0], [0.0, 0.0, 1.01]]
+  expect refusal_of(() => { _ = Rotation.from_matrix(stretched) })
+    == "the matrix mirrors, stretches or shears"
+}
+
+test "a vector with a NaN is rotated to one with a NaN" {
+  expect Rotation.from_axis_angle(z_axis, 1.0).rotate(vec3(F64.nan(), 0.0, 0.0)).x.is_nan()
 }
 
 test "a long chain of products doesn't drift in length" {

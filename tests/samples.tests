@@ -117,3 +117,9 @@ pub fn Sample.any_near(self, center: Rotation, degrees: F64, edit rng: random.Rn
   error = turn(any_vector(edit rng), degrees * rng.float())
   @any_equivalent(error.times(center), edit rng)
 }
+
+// Returns the text of a call's failure, or none if it succeeds.
+pub fn refusal_of<E: Shown>(call: fn() fails E) -> Text? {
+  call() catch e { return "{e}" }
+  none
+}

@@ -1,7 +1,7 @@
 import orientations { Average, InvalidWeights, Rotation, Symmetry }
 import random
 import ./samples {
-  Sample, Shape, all_shapes, any_rotation, any_vector, is_same, sample_of, turn, z_axis,
+  Sample, Shape, all_shapes, any_rotation, any_vector, is_same, refusal_of, sample_of, turn, z_axis,
 }
 
 fn average_of(symmetry: Symmetry, poses: [Rotation], weights: [F64]) -> Average {
@@ -51,6 +51,19 @@ test "bad weights are refused" {
   expect cube.weighted_average(poses, List.filled(each(0, 1, 3), 1.0)) fails :wrong_count
   expect cube.weighted_average([], [1.0]) fails :wrong_count
   expect "{InvalidWeights.negative(1)}" == "weight 1 is negative"
+}
+
+test "a refusal of weights names a wrong count, or else the first bad weight" {
+  (weights, message): (List<F64>, Str) = each(
+    ([1.0, -1.0, F64.nan()], "weight 1 is negative"),
+    ([1.0, -F64.infinity(), -1.0], "weight 1 is infinite or NaN"),
+    ([1.0, -1.0], "there isn't exactly one weight for each measurement"),
+  )
+
+  cube = sample_of(:solid(:cube)).symmetry
+  poses = [1.0, 2.0, 3.0].map(degrees => turn(z_axis, degrees))
+  expect refusal_of(() => { _ = cube.weighted_average(poses, weights) }) == message
+  expect refusal_of(() => { _ = cube.weighted_clusters(poses, weights, 0.1, 1.0) }) == message
 }
 
 test "equal weights give the plain average" {
@@ -129,4 +142,17 @@ test "scaled weights on equivalent poses give the same average" {
     scaled = weights.map(weight => weight * scale)
     expect_alike(sample.symmetry, average_of(sample.symmetry, others, scaled), expected)
   }
+}
+
+test "three gears average across their teeth, with weights or without" {
+  gear = Symmetry.generated_by([turn(z_axis, 10.0)])
+  poses = [1.0, 9.0, 14.0].map(degrees => turn(z_axis, degrees))
+  (found, degrees, spread) = each(
+    (gear.average(poses), 1.333, 2.055),
+    (gear.weighted_average(poses, [1.0, 2.0, 5.0]), 2.375, 2.176),
+  )
+
+  average = found else panic("a pose has weight")
+  expect average.orientation.angle_to(turn(z_axis, degrees)).to_degrees() < 0.0005
+  expect average.spread.to_degrees().round_to(3) == spread
 }
