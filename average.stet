@@ -93,7 +93,7 @@ fn Symmetry.average_of<M: Measured>(self, measurements: [M]) -> Average? {
 // within 3r of each. While 3r is under half of the symmetry's smallest turn and under a right
 // angle, the sum of squares is convex there, so one descent finds the true average.
 fn Symmetry.single_center_reach(self) -> F64 {
-  smallest_turn = if @kind is :finite(turns) { finite.smallest_turn(turns) } else { pi }
+  smallest_turn = if @kind is :finite(listed) { finite.smallest_turn(listed.turns) } else { pi }
   smallest_turn / 6.0
 }
 
@@ -184,7 +184,7 @@ fn Symmetry.descend<M: Measured>(self, start: Rotation, measurements: [M]) -> Ro
 
 fn Symmetry.spread<M: Measured>(self, center: Rotation, measurements: [M]) -> F64 {
   var total = 0.0
-  if @gear is none {
+  if @kind.gear() is none {
     total = math.sum_of(
       measurements,
       measured => @distance(center, measured.pose()).powi(2) * measured.weight(),
@@ -207,7 +207,7 @@ fn Symmetry.visit_turns<M: Measured>(
 ) {
   for chunk in measurements.chunks(lanes) {
     var found: [Vector?; lanes] = [none; lanes]
-    if @gear is some(gear) {
+    if @kind.gear() is some(gear) {
       var poses = [center; lanes]
       for lane, measured in chunk { poses[lane] = measured.pose() }
       found = gear.least_turns(center, poses)

@@ -59,7 +59,7 @@ spec fn Steps.is_flooding(
 // Whether a point is within `radius` of one that stands for a pose.
 spec fn Symmetry.is_step(self, pose: Point, point: Point, radius: F64) -> Bool {
   match @kind {
-    :finite(turns) => is_step_by(turns, pose, point, radius)
+    :finite(listed) => is_step_by(listed.turns, pose, point, radius)
     :round(axis) => reach.is_close(point, pose, radius)
       or (axis.ends is :alike and reach.is_close(point, -pose, radius))
   }

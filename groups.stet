@@ -120,7 +120,7 @@ fn Symmetry.take_neighbors(self, poses: [Point], radius: F64, edit pool: Pool) -
 
   var taken = List<Int>()
   match @kind {
-    :finite(turns) => for at, turn in turns {
+    :finite(Listed { turns, .. }) => for at, turn in turns {
       invariant every id: Int {
         pool.has(id)
           == ((old pool).has(id)

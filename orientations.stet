@@ -14,9 +14,8 @@ import ./inner/algebra
 import ./inner/candidates { Candidates }
 import ./inner/closure
 import ./inner/finite
-import ./inner/frame { Frame }
-import ./inner/gear { Gear, lanes }
-import ./inner/kind { Kind }
+import ./inner/gear { lanes }
+import ./inner/kind { Kind, Listed }
 import ./inner/pool { Pool }
 import ./inner/reach { is_pose }
 import ./inner/rotation { Point, rounding }
@@ -64,9 +63,8 @@ DoesNotClose is Shown {
 }
 
 // The turns that leave an object looking the same, in the object's own axes. For each such turn,
-// the orientations `pose` and `pose.times(turn)` are equivalent. `frame` and `gear` are worked out
-// from `kind`.
-pub type Symmetry { kind: Kind, frame: Frame = Frame.of([]), gear: Gear? = none }
+// the orientations `pose` and `pose.times(turn)` are equivalent.
+pub type Symmetry { kind: Kind }
 
 // Completes the symmetry that the generators make. With none, the object has no symmetry.
 // Generators that are slightly off still give a symmetry that's exact, apart from rounding.
@@ -89,7 +87,7 @@ pub fn Symmetry.generated_by(generators: [Rotation], limits: Limits = Limits {})
     else complete_as_default(generators, limits)
     else fail DoesNotClose { limits }
 
-  Symmetry { frame: Frame.of(turns), gear: Gear.of(turns), kind: :finite(turns) }
+  Symmetry { kind: :finite(Listed.of(turns)) }
 }
 
 // Returns the symmetry that the default tolerance finds, if the caller's is wider and it fits. A
@@ -123,7 +121,7 @@ pub fn Symmetry.round(axis: Vector, ends: Ends) -> Symmetry fails InvalidInput {
 // endlessly many.
 pub fn Symmetry.rotations(self) -> List<Rotation>? {
   match @kind {
-    :finite(turns) => turns
+    :finite(listed) => listed.turns
     :round(_) => none
   }
 }
@@ -137,7 +135,7 @@ pub fn Symmetry.distance(self, a: Rotation, b: Rotation) -> F64 {
   }
 
   match @kind {
-    :finite(turns) => finite.gap(turns, a, b).angle()
+    :finite(listed) => finite.gap(listed.turns, a, b).angle()
     :round(axis) => round.distance(axis, a, b)
   }
 }
@@ -161,7 +159,7 @@ pub fn Symmetry.least_turn(self, from: Rotation, to: Rotation) -> Rotation {
   }
 
   match @kind {
-    :finite(turns) => finite.least_turn(turns, from, to)
+    :finite(listed) => finite.least_turn(listed.turns, from, to)
     :round(axis) => round.least_turn(axis, from, to)
   }
 }
@@ -186,8 +184,8 @@ pub fn Symmetry.least_own_turn(self, from: Rotation, to: Rotation) -> OwnTurn {
   angle = @distance(from, to)
   if angle <= rounding { return OwnTurn { angle, axis: none } }
   axis = match @kind {
-    :finite(turns) =>
-      finite.least_own_turn(turns, @frame, from, to).axis() else panic("its angle isn't 0")
+    :finite(listed) => finite.least_own_turn(listed.turns, listed.frame, from, to).axis()
+      else panic("its angle isn't 0")
     :round(round_axis) => round_axis.own_hinge()
   }
 
