@@ -15,25 +15,6 @@ const mark_offset = 0.618034 / F64(2 * sample_size)
 // distances to the measurements, and a large one means that they have no clear center.
 pub data Average { orientation: Rotation, spread: F64 }
 
-// A plain Rotation weighs 1, so a list of them is averaged without being copied.
-trait Measured {
-  pose(self) -> Rotation
-  weight(self) -> F64
-}
-
-rotation.Rotation is Measured {
-  fn pose(self) -> Rotation { self }
-  fn weight(self) -> F64 { 1.0 }
-}
-
-// `share` is a weight over the greatest in its list, so that sums neither overflow nor lose digits.
-type Weighted { orientation: Rotation, share: F64 }
-
-Weighted is Measured {
-  fn pose(self) -> Rotation { @orientation }
-  fn weight(self) -> F64 { @share }
-}
-
 // Returns the average, or none if there are no measurements.
 //
 // Widely scattered measurements can have several centers that are each better than anything nearby.
@@ -54,23 +35,6 @@ pub fn Symmetry.weighted_average(self, measurements: [Rotation], weights: [F64])
 
   check_weights(weights, measurements.size)
   @average_of(with_weights(measurements, weights))
-}
-
-// Leaves out the measurements that weigh nothing.
-fn with_weights(measurements: [Rotation], weights: [F64]) -> List<Weighted> {
-  proved require weights.size == measurements.size
-
-  claim result.is_empty() == not weights.any(weight => weight > 0.0)
-
-  greatest = weights.max() else return []
-  var weighted = List<Weighted>()
-  for at, weight in weights {
-    if weight > 0.0 {
-      weighted.push(Weighted { orientation: measurements[at], share: weight / greatest })
-    }
-  }
-
-  weighted
 }
 
 fn Symmetry.average_of<M: Measured>(self, measurements: [M]) -> Average? {
@@ -101,22 +65,25 @@ fn Symmetry.single_center_reach(self) -> F64 {
 // a least turn from one to the other, as far along as the other's share of the weight.
 fn Symmetry.center_of_two<M: Measured>(self, first: Rotation, measurements: [M]) -> Rotation? {
   second = try measurements.first_where(measured => @distance(first, measured.pose()) > rounding)
-  var from = Weighted { orientation: first, share: 0.0 }
-  var to = Weighted { orientation: second.pose(), share: 0.0 }
+  var from = first, to = second.pose(), from_weight = 0.0, to_weight = 0.0
   for measured in measurements {
-    if @distance(from.pose(), measured.pose()) <= rounding {
-      from.share += measured.weight()
-    } else if @distance(to.pose(), measured.pose()) <= rounding {
-      to.share += measured.weight()
+    if @distance(from, measured.pose()) <= rounding {
+      from_weight += measured.weight()
+    } else if @distance(to, measured.pose()) <= rounding {
+      to_weight += measured.weight()
     } else {
       return none
     }
   }
 
   // If several turns are least, the starting end decides, so the order mustn't choose that.
-  if rotation.is_before(@standard(to.pose()), @standard(from.pose())) { swap(edit from, edit to) }
-  whole_turn = rotation.to_vector(@least_turn(from.pose(), to.pose()))
-  rotation.from_vector(whole_turn * (to.share / (from.share + to.share))).times(from.pose())
+  if rotation.is_before(@standard(to), @standard(from)) {
+    swap(edit from, edit to)
+    swap(edit from_weight, edit to_weight)
+  }
+
+  whole_turn = rotation.to_vector(@least_turn(from, to))
+  rotation.from_vector(whole_turn * (to_weight / (from_weight + to_weight))).times(from)
 }
 
 // Descends from starts that are spread over all orientations, and returns the best end. The starts
@@ -171,10 +138,7 @@ fn Symmetry.descend<M: Measured>(self, start: Rotation, measurements: [M]) -> Ro
   whole = total_weight(measurements)
   var center = start
   for _ in 0..max_steps {
-    var total = vec3(0.0, 0.0, 0.0)
-    @visit_turns(center, measurements, (turn, weight) => { total += turn * weight })
-
-    step = total / whole
+    step = @total_turn(center, measurements) / whole
     center = rotation.from_vector(step).times(center)
     if step.length() <= rounding { break }
   }
@@ -183,43 +147,5 @@ fn Symmetry.descend<M: Measured>(self, start: Rotation, measurements: [M]) -> Ro
 }
 
 fn Symmetry.spread<M: Measured>(self, center: Rotation, measurements: [M]) -> F64 {
-  var total = 0.0
-  if @kind.gear() is none {
-    total = math.sum_of(
-      measurements,
-      measured => @distance(center, measured.pose()).powi(2) * measured.weight(),
-    )
-  } else {
-    @visit_turns(center, measurements, (turn, weight) => {
-      total += turn.length_squared() * weight
-    })
-  }
-
-  (total / total_weight(measurements)).sqrt()
-}
-
-// Gives `visit` the least turn to each measurement, as its axis times its angle, and its weight.
-fn Symmetry.visit_turns<M: Measured>(
-  self,
-  center: Rotation,
-  measurements: [M],
-  visit: fn(Vector, F64),
-) {
-  for chunk in measurements.chunks(lanes) {
-    var found: [Vector?; lanes] = [none; lanes]
-    if @kind.gear() is some(gear) {
-      var poses = [center; lanes]
-      for lane, measured in chunk { poses[lane] = measured.pose() }
-      found = gear.least_turns(center, poses)
-    }
-
-    for lane, measured in chunk {
-      turn = found[lane] else rotation.to_vector(@least_turn(center, measured.pose()))
-      visit(turn, measured.weight())
-    }
-  }
-}
-
-fn total_weight<M: Measured>(measurements: [M]) -> F64 {
-  math.sum_of(measurements, measured => measured.weight())
+  (@total_square(center, measurements) / total_weight(measurements)).sqrt()
 }

@@ -5,7 +5,7 @@ pub module
 
 must only panic explicitly
 
-part average, cluster_rules, clusters, group_rules, groups, weights
+part average, cluster_rules, clusters, group_rules, groups, measured, weights
 
 import math { pi }
 import random
@@ -14,7 +14,6 @@ import ./inner/algebra
 import ./inner/candidates { Candidates }
 import ./inner/closure
 import ./inner/finite
-import ./inner/gear { lanes }
 import ./inner/kind { Kind, Listed }
 import ./inner/pool { Pool }
 import ./inner/reach { is_pose }

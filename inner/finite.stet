@@ -9,6 +9,8 @@ import ./alignment
 import ./frame { Frame }
 import ./rotation { Rotation, is_before, point, rounding, vector_part }
 
+pub type Turns = List<Rotation> where it.size >= 1
+
 // Returns a rotation whose angle is the distance between two orientations.
 pub fn gap(turns: [Rotation], from: Rotation, to: Rotation) -> Rotation {
   require turns.size >= 1

@@ -6,20 +6,28 @@
 
 import math { pi }
 import vectors { Vec4, vec3 }
+import ./finite
 import ./rotation { Point, Rotation, Vector, point, rounding, turned }
 
 // With this many rotations or fewer, trying them all is quick enough.
 const few_turns = 24
 
 // Vector instructions find this many turns side by side.
-pub const lanes = 8
+const lanes = 8
 
 // This is over what counts as a tie by enough to cover the errors in a lead.
 const clear_lead = 4.0 * rounding
 
 // `spins` has the cosine and sine of half the angle of each number of steps, from a half turn back
 // to a half turn forward. A prism has a `flip`, which is one of the turns that reverse its axis.
-pub type Gear { axis: Vector, half_step: F64, spins: List<(F64, F64)>, flip: Rotation? }
+// `turns` has all of its rotations, which are only tried where two nearly tie.
+pub type Gear {
+  turns: finite.Turns,
+  axis: Vector,
+  half_step: F64,
+  spins: List<(F64, F64)>,
+  flip: Rotation?,
+}
 
 // Takes all of a symmetry's rotations. Returns none if there are few, or they're an icosahedron's.
 pub fn Gear.of(turns: [Rotation]) -> Gear? {
@@ -37,13 +45,31 @@ pub fn Gear.of(turns: [Rotation]) -> Gear? {
     (half.cos(), half.sin())
   })
 
-  Gear { axis, half_step, spins, flip }
+  Gear { turns, axis, half_step, spins, flip }
 }
 
-// Returns the least turn from one pose to each of some others, about the world's axes, as its axis
-// times its angle. One that nearly ties with another is none, since finite.stet has the rule for
-// ties.
-pub simd fn Gear.least_turns(self, from: Rotation, poses: [Rotation; lanes]) -> [Vector?; lanes] {
+// Gives `visit` each item in order, with the least turn from `from` to its pose. That's about the
+// world's axes, as its axis times its angle.
+pub fn Gear.visit_turns<T>(
+  self,
+  from: Rotation,
+  items: [T],
+  pose_of: pure fn(T) -> Rotation,
+  visit: fn(T, Vector),
+) {
+  for chunk in items.chunks(lanes) {
+    var poses = [from; lanes]
+    for lane, item in chunk { poses[lane] = pose_of(item) }
+    found = @least_turns(from, poses)
+    for lane, item in chunk {
+      visit(item, found[lane] else rotation.to_vector(finite.least_turn(@turns, from, poses[lane])))
+    }
+  }
+}
+
+// Returns the least turn to each pose. One that nearly ties with another is none, since finite.stet
+// has the rule for ties.
+simd fn Gear.least_turns(self, from: Rotation, poses: [Rotation; lanes]) -> [Vector?; lanes] {
   // Start with the turns to the poses as they were given, about the object's own axes.
   back = Vec4.of(-point(from).xyz(), point(from).w)
   var xs = [0.0; lanes], ys = [0.0; lanes], zs = [0.0; lanes], ws = [0.0; lanes]

@@ -1,6 +1,5 @@
 import random
 import ./closure
-import ./finite
 import ./rotation { about }
 
 fn turns_of(sides: Int, is_prism: Bool, tilt: Rotation) -> List<Rotation> {

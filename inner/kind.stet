@@ -1,13 +1,13 @@
 // The two kinds of symmetry, and the points that stand for a pose under each.
 
+import ./finite { Turns }
 import ./frame { Frame }
 import ./gear { Gear }
 import ./reach { is_in_range, is_pose }
-import ./rotation { Point, Rotation, rounding }
+import ./rotation { Point, rounding }
 import ./round
 
 pub type Kind = finite(Listed) | round(round.Axis)
-pub type Turns = List<Rotation> where it.size >= 1
 
 // All of a finite symmetry's rotations, and what's worked out from them once. Own turns need the
 // `frame`, and averages use the `gear` if there is one.
