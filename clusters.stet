@@ -19,7 +19,11 @@ pub fn Symmetry.clusters(
   radius: Gap,
   min_weight: MinWeight,
 ) -> Clustering {
-  spec steps = Steps { symmetry: self, points: @points(measurements), radius: @radius(radius) }
+  spec steps = Steps {
+    symmetry: self,
+    points: neighbors.points(@kind, measurements),
+    radius: neighbors.radius(@kind, radius),
+  }
 
   claim lists_each_once(result, measurements.size)
   claim steps.go_to_first_center(result)
@@ -39,7 +43,11 @@ pub fn Symmetry.weighted_clusters(
   radius: Gap,
   min_weight: MinWeight,
 ) -> Clustering fails InvalidWeights {
-  spec steps = Steps { symmetry: self, points: @points(measurements), radius: @radius(radius) }
+  spec steps = Steps {
+    symmetry: self,
+    points: neighbors.points(@kind, measurements),
+    radius: neighbors.radius(@kind, radius),
+  }
 
   claim succeeds == are_weights(weights, measurements.size)
   claim if succeeds { lists_each_once(result, measurements.size) }
@@ -56,14 +64,23 @@ fn Symmetry.find_clusters(
   radius: Gap,
   min_weight: MinWeight,
 ) -> Clustering {
-  spec steps = Steps { symmetry: self, points: @points(measurements), radius: @radius(radius) }
+  spec steps = Steps {
+    symmetry: self,
+    points: neighbors.points(@kind, measurements),
+    radius: neighbors.radius(@kind, radius),
+  }
 
   proved require weights.size == measurements.size
 
   claim lists_each_once(result, measurements.size)
   claim steps.go_to_first_center(result)
 
-  (centers, owners) = @assign(@points(measurements), weights, @radius(radius), min_weight)
+  (centers, owners) = @assign(
+    neighbors.points(@kind, measurements),
+    weights,
+    neighbors.radius(@kind, radius),
+    min_weight,
+  )
   (members, strays) = gather_members(owners, centers.size)
   clusters =
     List.filled_by(centers.size, at => @cluster_of(centers[at], members[at], measurements, weights))
@@ -97,10 +114,10 @@ fn Symmetry.assign(
     decreases owners.count(owner => owner is none)
 
     center = candidates.best(min_weight, @kind) else break
-    members = @take_neighbors([point_at(points, center)], radius, edit free)
+    members = neighbors.take_near(@kind, [point_at(points, center)], radius, edit free)
     if not members.has(center) { panic("a center is free, and within any radius of itself") }
     for member in members { candidates.remove(member) }
-    add_to_group(edit owners, members, centers.size)
+    neighbors.set_labels(edit owners, members, centers.size)
     centers.push(center)
   }
 

@@ -2,15 +2,6 @@
 
 part of orientations
 
-// Which measurements are one step from which, as their points show it.
-spec data Steps { symmetry: Symmetry, points: List<Point>, radius: F64 }
-
-spec fn Steps.joins(self, from: Int, to: Int) -> Bool {
-  0 <= from < @points.size
-    and 0 <= to < @points.size
-    and @symmetry.is_step(@points[from], @points[to], @radius)
-}
-
 spec fn Steps.never_cross(self, sides: [Bool]) -> Bool {
   sides.size == @points.size and every a in 0..sides.size {
     every b in 0..sides.size {
@@ -54,22 +45,6 @@ spec fn Steps.is_flooding(
         }
       }
     }
-}
-
-// Whether a point is within `radius` of one that stands for a pose.
-spec fn Symmetry.is_step(self, pose: Point, point: Point, radius: F64) -> Bool {
-  match @kind {
-    :finite(listed) => is_step_by(listed.turns, pose, point, radius)
-    :round(axis) => reach.is_close(point, pose, radius)
-      or (axis.ends is :alike and reach.is_close(point, -pose, radius))
-  }
-}
-
-spec fn is_step_by(turns: [Rotation], pose: Point, point: Point, radius: F64) -> Bool {
-  any turn in turns {
-    reach.is_close(point, algebra.product(pose, rotation.point(turn)), radius)
-      or reach.is_close(point, -algebra.product(pose, rotation.point(turn)), radius)
-  }
 }
 
 spec fn share_a_group(groups: [List<Int>], a: Int, b: Int) -> Bool {

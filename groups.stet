@@ -1,5 +1,5 @@
-// Groups orientations. Each is mapped to a point, such that close orientations have close points,
-// and each group is flooded outward from its first member.
+// Groups orientations. Each group is flooded outward from its first member, from neighbor to
+// neighbor.
 
 part of orientations
 
@@ -11,7 +11,11 @@ pub type Gap = F64 where it >= 0.0
 // than `max_gap` radians. A step that's only over by rounding counts, so a gap of 0 groups those
 // that look the same. Members are in order, and groups are in the order of their first members.
 pub fn Symmetry.groups(self, measurements: [Rotation], max_gap: Gap) -> List<List<Int>> {
-  spec steps = Steps { symmetry: self, points: @points(measurements), radius: @radius(max_gap) }
+  spec steps = Steps {
+    symmetry: self,
+    points: neighbors.points(@kind, measurements),
+    radius: neighbors.radius(@kind, max_gap),
+  }
 
   claim is_partition(result, measurements.size)
 
@@ -34,7 +38,7 @@ pub fn Symmetry.groups(self, measurements: [Rotation], max_gap: Gap) -> List<Lis
     }
   }
 
-  gather(@first_members(@points(measurements), @radius(max_gap)))
+  gather(@first_members(neighbors.points(@kind, measurements), neighbors.radius(@kind, max_gap)))
 }
 
 // Returns, for each measurement, the position of the first one in its group.
@@ -75,8 +79,9 @@ fn Symmetry.first_members(self, points: [Point], radius: F64) -> List<Int> {
 
       count = min(batch_size, reached.size)
       batch = reached.split_off(reached.size - count).filter(member => firsts[member] is none)
-      add_to_group(edit firsts, batch, first)
-      found = @take_neighbors(batch.map(member => points[member]), radius, edit unreached)
+      neighbors.set_labels(edit firsts, batch, first)
+      found =
+        neighbors.take_near(@kind, batch.map(member => points[member]), radius, edit unreached)
 
       // One member at a time empties the pool soonest. But once members stop finding anything, ever
       // larger batches are ruled out together, however much is just beyond their reach.
@@ -86,58 +91,6 @@ fn Symmetry.first_members(self, points: [Point], radius: F64) -> List<Int> {
   }
 
   firsts.map(first => first else panic("each measurement is reached, if only from itself"))
-}
-
-fn add_to_group(edit firsts: [Int?], members: [Int], first: Int) {
-  proved require every member in members { 0 <= member < firsts.size }
-
-  claim every at in 0..firsts.size {
-    firsts[at] == if members.has(at) { first } else { (old firsts)[at] }
-  }
-
-  // These are why the flood ends.
-  claim if members.is_empty() { identical(firsts, old firsts) }
-  claim if members.size > 0 and (old firsts)[members[0]] is none {
-    firsts.count(label => label is none) < (old firsts).count(label => label is none)
-  }
-
-  for member in members { firsts[member] = first }
-}
-
-// Takes the points that are near any point that stands for one of the poses. Those are both signs
-// of each equivalent's quaternion, or for a round object, the directions that its axis could be
-// pointing in.
-fn Symmetry.take_neighbors(self, poses: [Point], radius: F64, edit pool: Pool) -> List<Int> {
-  proved require every pose in poses { is_pose(pose) }
-
-  claim identical(pool.points, old pool.points)
-  claim every id: Int {
-    pool.has(id)
-      == ((old pool).has(id) and not any pose in poses { @is_step(pose, pool.points[id], radius) })
-  }
-
-  claim every id: Int { result.has(id) == ((old pool).has(id) and not pool.has(id)) }
-
-  var taken = List<Int>()
-  match @kind {
-    :finite(Listed { turns, .. }) => for at, turn in turns {
-      invariant every id: Int {
-        pool.has(id)
-          == ((old pool).has(id)
-            and not any pose in poses { is_step_by(turns[..at], pose, pool.points[id], radius) })
-      }
-
-      centers = poses.map(pose => rotation.turned(pose, turn))
-      pool.take_near(centers, radius, edit taken)
-      pool.take_near(centers.map(center => -center), radius, edit taken)
-    }
-    :round(axis) => {
-      pool.take_near(poses, radius, edit taken)
-      if axis.ends is :alike { pool.take_near(poses.map(pose => -pose), radius, edit taken) }
-    }
-  }
-
-  taken
 }
 
 // Lists the positions that have each label.
@@ -162,34 +115,4 @@ fn gather(labels: [Int]) -> List<List<Int>> {
   }
 
   groups.values()
-}
-
-// Any of an orientation's points would do. Keeping the standard ones puts them all in one small
-// region, so that a search from most of the others ends at once.
-fn Symmetry.point(self, orientation: Rotation) -> Point {
-  claim is_pose(result)
-
-  match @kind {
-    :finite(_) => {
-      q = @standard(orientation).quaternion()
-      vec4(q.x, q.y, q.z, q.w)
-    }
-    :round(axis) => Vec4.of(axis.in_pose(orientation), 0.0)
-  }
-}
-
-fn Symmetry.points(self, measurements: [Rotation]) -> List<Point> {
-  claim result.size == measurements.size and every point in result { is_pose(point) }
-
-  measurements.map(measured => @point(measured))
-}
-
-// Returns the length of the straight line between the points of two orientations that are `max_gap`
-// apart, and a little more for rounding.
-fn Symmetry.radius(self, max_gap: Gap) -> F64 {
-  angle = min(max_gap, pi)
-  match @kind {
-    :finite(_) => 2.0 * (angle / 4.0).sin() + rounding
-    :round(_) => 2.0 * (angle / 2.0).sin() + rounding
-  }
 }

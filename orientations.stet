@@ -5,21 +5,20 @@ pub module
 
 must only panic explicitly
 
-part average, cluster_rules, clusters, group_rules, groups, measured, weights
+part average, cluster_rules, clusters, group_rules, groups, measured, step_rules, weights
 
 import math { pi }
 import random
-import vectors { Vec4, vec3, vec4 }
-import ./inner/algebra
+import vectors { vec3 }
 import ./inner/candidates { Candidates }
 import ./inner/closure
 import ./inner/finite
 import ./inner/kind { Kind, Listed }
+import ./inner/neighbors
 import ./inner/pool { Pool }
 import ./inner/reach { is_pose }
 import ./inner/rotation { Point, rounding }
 import ./inner/round
-import ./inner/tally { Tally }
 
 pub type Rotation = rotation.Rotation
 pub type Quaternion = rotation.Quaternion

@@ -5,6 +5,7 @@
 // patch of neighbors is tried first, since that's a limit for each of them.
 
 import ./kind { Kind }
+import ./neighbors { lookalikes }
 import ./patches { Patches }
 import ./ranking { Ranking }
 import ./reach { is_pose }
@@ -51,7 +52,7 @@ pub fn Candidates.remove(edit self, id: Int) {
 
 // Returns the earliest candidate whose total equals the greatest, or none if that's under
 // `min_weight`. A point's total is of the free points near any of its lookalikes.
-pub fn Candidates.best(edit self, min_weight: F64, symmetry: Kind) -> Int? {
+pub fn Candidates.best(edit self, min_weight: F64, kind: Kind) -> Int? {
   var weighed = Set<Int>()
   loop {
     greatest = @limits.greatest()
@@ -59,15 +60,15 @@ pub fn Candidates.best(edit self, min_weight: F64, symmetry: Kind) -> Int? {
 
     // The greatest limit has to be a real total before anything can be said to tie with it.
     top = @limits.earliest(limit => limit >= greatest)
-    if @tighten(top, edit weighed, symmetry) { continue }
+    if @tighten(top, edit weighed, kind) { continue }
     first = @limits.earliest(limit => is_at_least(limit, greatest))
-    if first == top or not @tighten(first, edit weighed, symmetry) { return first }
+    if first == top or not @tighten(first, edit weighed, kind) { return first }
   }
 }
 
 // Lowers a candidate's limit, or returns false if that's its total already. `weighed` has the
 // batches that have been weighed since a point was last removed.
-fn Candidates.tighten(edit self, id: Int, edit weighed: Set<Int>, symmetry: Kind) -> Bool {
+fn Candidates.tighten(edit self, id: Int, edit weighed: Set<Int>, kind: Kind) -> Bool {
   limit = @limits.score(id)
   for batch in @patches.around(id) {
     if not weighed.add(batch) { continue }
@@ -75,7 +76,7 @@ fn Candidates.tighten(edit self, id: Int, edit weighed: Set<Int>, symmetry: Kind
       .filter(patch => patch.members.any(member => @limits.score(member) > 0.0))
     var searches = patches.map(patch => {
       radius = @radius + patch.radius
-      Search { centers: symmetry.lookalikes(patch.center, radius), radius }
+      Search { centers: lookalikes(kind, patch.center, radius), radius }
     })
 
     totals = @free.weights_near(edit searches)
@@ -88,7 +89,7 @@ fn Candidates.tighten(edit self, id: Int, edit weighed: Set<Int>, symmetry: Kind
 
   // A sum that has rounded up to infinity leaves the limit at the largest finite number.
   point = @points.get(id) else panic("a candidate is a point")
-  var search = [Search { centers: symmetry.lookalikes(point, @radius), radius: @radius }]
+  var search = [Search { centers: lookalikes(kind, point, @radius), radius: @radius }]
   @limits.lower(id, @free.weights_near(edit search)[0])
   @limits.score(id) < limit
 }

@@ -1,10 +1,8 @@
-// The two kinds of symmetry, and the points that stand for a pose under each.
+// The two kinds of symmetry.
 
 import ./finite { Turns }
 import ./frame { Frame }
 import ./gear { Gear }
-import ./reach { is_in_range, is_pose }
-import ./rotation { Point, rounding }
 import ./round
 
 pub type Kind = finite(Listed) | round(round.Axis)
@@ -21,32 +19,5 @@ pub fn Kind.gear(self) -> read Gear? {
   match self {
     :finite(listed) => listed.gear
     :round(_) => none
-  }
-}
-
-// Returns the points that `take_neighbors` would search around for one pose, but not those that are
-// too far from every standard orientation to take anything. Moving the pose moves each by no more.
-pub fn Kind.lookalikes(self, pose: Point, radius: F64) -> List<Point> {
-  proved require is_pose(pose)
-
-  claim every point in result { is_in_range(point) }
-
-  match self {
-    :finite(listed) => {
-      // A standard has the largest w of its equivalents. So if one of those is near the pose, the
-      // standard's w is nearly as large as the pose's, and so is that of any point near it.
-      lowest = pose.w - 2.0 * radius - 100.0 * rounding
-      var points = List<Point>()
-      for turn in listed.turns {
-        invariant every point in points { is_in_range(point) }
-
-        w = rotation.turned(pose, turn).w
-        if w >= lowest { points.push(rotation.turned(pose, turn)) }
-        if -w >= lowest { points.push(-rotation.turned(pose, turn)) }
-      }
-
-      points
-    }
-    :round(axis) => if axis.ends is :alike { [pose, -pose] } else { [pose] }
   }
 }

@@ -13,6 +13,7 @@ import ./frame
 import ./gear
 import ./ideal
 import ./kind
+import ./neighbors
 import ./patches
 import ./pool
 import ./ranking

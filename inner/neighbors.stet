@@ -1,0 +1,141 @@
+// Finds which measurements are close to which, for groups and for clusters.
+//
+// Each orientation is mapped to a point in four dimensions. A pose's equivalents have other points,
+// which stand for it too. Two poses are close when one's point is within a radius of a point that
+// stands for the other.
+
+import math { pi }
+import vectors { Vec4, vec4 }
+import ./algebra { product }
+import ./finite
+import ./kind { Kind, Listed }
+import ./pool { Pool }
+import ./reach { is_close, is_in_range, is_pose }
+import ./rotation { Point, Rotation, rounding }
+
+// Any of an orientation's points would do. Keeping the standard ones puts them all in one small
+// region, so that a search from most of the others ends at once.
+fn point_of(kind: Kind, orientation: Rotation) -> Point {
+  claim is_pose(result)
+
+  match kind {
+    :finite(listed) => {
+      q = finite.least_turn(listed.turns, Rotation.identity(), orientation).quaternion()
+      vec4(q.x, q.y, q.z, q.w)
+    }
+    :round(axis) => Vec4.of(axis.in_pose(orientation), 0.0)
+  }
+}
+
+pub fn points(kind: Kind, measurements: [Rotation]) -> List<Point> {
+  claim result.size == measurements.size and every point in result { is_pose(point) }
+
+  measurements.map(measured => point_of(kind, measured))
+}
+
+// Returns the length of the straight line between the points of two orientations that are `max_gap`
+// apart, and a little more for rounding.
+pub fn radius(kind: Kind, max_gap: F64) -> F64 {
+  angle = min(max_gap, pi)
+  match kind {
+    :finite(_) => 2.0 * (angle / 4.0).sin() + rounding
+    :round(_) => 2.0 * (angle / 2.0).sin() + rounding
+  }
+}
+
+// Takes the points that are near any point that stands for one of the poses. Those are both signs
+// of each equivalent's quaternion, or for a round object, the directions that its axis could be
+// pointing in.
+pub fn take_near(kind: Kind, poses: [Point], radius: F64, edit pool: Pool) -> List<Int> {
+  proved require every pose in poses { is_pose(pose) }
+
+  claim identical(pool.points, old pool.points)
+  claim every id: Int {
+    pool.has(id)
+      == ((old pool).has(id)
+        and not any pose in poses { is_step(kind, pose, pool.points[id], radius) })
+  }
+
+  claim every id: Int { result.has(id) == ((old pool).has(id) and not pool.has(id)) }
+
+  var taken = List<Int>()
+  match kind {
+    :finite(Listed { turns, .. }) => for at, turn in turns {
+      invariant every id: Int {
+        pool.has(id)
+          == ((old pool).has(id)
+            and not any pose in poses { is_step_by(turns[..at], pose, pool.points[id], radius) })
+      }
+
+      centers = poses.map(pose => rotation.turned(pose, turn))
+      pool.take_near(centers, radius, edit taken)
+      pool.take_near(centers.map(center => -center), radius, edit taken)
+    }
+    :round(axis) => {
+      pool.take_near(poses, radius, edit taken)
+      if axis.ends is :alike { pool.take_near(poses.map(pose => -pose), radius, edit taken) }
+    }
+  }
+
+  taken
+}
+
+// Returns the points that `take_near` would search around for one pose, but not those that are
+// too far from every standard orientation to take anything. Moving the pose moves each by no more.
+pub fn lookalikes(kind: Kind, pose: Point, radius: F64) -> List<Point> {
+  proved require is_pose(pose)
+
+  claim every point in result { is_in_range(point) }
+
+  match kind {
+    :finite(listed) => {
+      // A standard has the largest w of its equivalents. So if one of those is near the pose, the
+      // standard's w is nearly as large as the pose's, and so is that of any point near it.
+      lowest = pose.w - 2.0 * radius - 100.0 * rounding
+      var points = List<Point>()
+      for turn in listed.turns {
+        invariant every point in points { is_in_range(point) }
+
+        w = rotation.turned(pose, turn).w
+        if w >= lowest { points.push(rotation.turned(pose, turn)) }
+        if -w >= lowest { points.push(-rotation.turned(pose, turn)) }
+      }
+
+      points
+    }
+    :round(axis) => if axis.ends is :alike { [pose, -pose] } else { [pose] }
+  }
+}
+
+// Marks some measurements as taken, by a group or a cluster that `label` stands for.
+pub fn set_labels(edit labels: [Int?], members: [Int], label: Int) {
+  proved require every member in members { 0 <= member < labels.size }
+
+  claim every at in 0..labels.size {
+    labels[at] == if members.has(at) { label } else { (old labels)[at] }
+  }
+
+  // These are why a caller's loop ends.
+  claim if members.is_empty() { identical(labels, old labels) }
+  claim if members.size > 0 and (old labels)[members[0]] is none {
+    labels.count(mark => mark is none) < (old labels).count(mark => mark is none)
+  }
+
+  for member in members { labels[member] = label }
+}
+
+// Whether a point is within `radius` of one that stands for a pose.
+pub spec fn is_step(kind: Kind, pose: Point, point: Point, radius: F64) -> Bool {
+  match kind {
+    :finite(listed) => is_step_by(listed.turns, pose, point, radius)
+    :round(axis) =>
+      is_close(point, pose, radius) or (axis.ends is :alike and is_close(point, -pose, radius))
+  }
+}
+
+spec fn is_step_by(turns: [Rotation], pose: Point, point: Point, radius: F64) -> Bool {
+  any turn in turns {
+    is_close(point, product(pose, rotation.point(turn)), radius)
+      or is_close(point, -product(pose, rotation.point(turn)), radius)
+  }
+}
