@@ -8,10 +8,15 @@ import math { pi }
 import vectors { Vec4, vec4 }
 import ./algebra { product }
 import ./finite
-import ./kind { Kind, Listed }
+import ./kind { Kind }
 import ./pool { Pool }
 import ./reach { is_close, is_in_range, is_pose }
 import ./rotation { Point, Rotation, rounding }
+
+// A standard's w can be short of the largest by `rounding`, where equivalents tie, and products add
+// errors of their own. This is far more than both, since too much only costs a search that finds
+// nothing, while too little would miss a neighbor.
+const standard_slack = 100.0 * rounding
 
 // Any of an orientation's points would do. Keeping the standard ones puts them all in one small
 // region, so that a search from most of the others ends at once.
@@ -43,9 +48,7 @@ pub fn radius(kind: Kind, max_gap: F64) -> F64 {
   }
 }
 
-// Takes the points that are near any point that stands for one of the poses. Those are both signs
-// of each equivalent's quaternion, or for a round object, the directions that its axis could be
-// pointing in.
+// Takes the points that are near any point that stands for one of the poses.
 pub fn take_near(kind: Kind, poses: [Point], radius: F64, edit pool: Pool) -> List<Int> {
   proved require every pose in poses { is_pose(pose) }
 
@@ -59,51 +62,69 @@ pub fn take_near(kind: Kind, poses: [Point], radius: F64, edit pool: Pool) -> Li
   claim every id: Int { result.has(id) == ((old pool).has(id) and not pool.has(id)) }
 
   var taken = List<Int>()
-  match kind {
-    :finite(Listed { turns, .. }) => for at, turn in turns {
-      invariant every id: Int {
-        pool.has(id)
-          == ((old pool).has(id)
-            and not any pose in poses { is_step_by(turns[..at], pose, pool.points[id], radius) })
-      }
-
-      centers = poses.map(pose => rotation.turned(pose, turn))
-      pool.take_near(centers, radius, edit taken)
-      pool.take_near(centers.map(center => -center), radius, edit taken)
+  for at in 0..equivalent_count(kind) {
+    invariant every id: Int {
+      pool.has(id)
+        == ((old pool).has(id)
+          and not any pose in poses { is_step_before(kind, at, pose, pool.points[id], radius) })
     }
-    :round(axis) => {
-      pool.take_near(poses, radius, edit taken)
-      if axis.ends is :alike { pool.take_near(poses.map(pose => -pose), radius, edit taken) }
+
+    centers = poses.map(pose => equivalent(kind, pose, at))
+    pool.take_near(centers, radius, edit taken)
+    if has_opposites(kind) {
+      pool.take_near(centers.map(center => -center), radius, edit taken)
     }
   }
 
   taken
 }
 
-// Returns the points that `take_near` would search around for one pose, but not those that are
-// too far from every standard orientation to take anything. Moving the pose moves each by no more.
+// Returns the points that stand for one pose, but not those that are too far from every standard
+// orientation to have a neighbor. Moving the pose moves each by no more.
 pub fn lookalikes(kind: Kind, pose: Point, radius: F64) -> List<Point> {
   proved require is_pose(pose)
 
   claim every point in result { is_in_range(point) }
 
+  // A standard has the largest w of its equivalents. So if one of those is near the pose, the
+  // standard's w is nearly as large as the pose's, and so is that of any point near it. A round
+  // object's w is always 0, so none of its points is left out.
+  lowest = pose.w - 2.0 * radius - standard_slack
+  var found = List<Point>()
+  for at in 0..equivalent_count(kind) {
+    invariant every point in found { is_in_range(point) }
+
+    w = equivalent(kind, pose, at).w
+    if w >= lowest { found.push(equivalent(kind, pose, at)) }
+    if -w >= lowest and has_opposites(kind) { found.push(-equivalent(kind, pose, at)) }
+  }
+
+  found
+}
+
+// The points that stand for a pose are its equivalents', and their opposites if it has those. A
+// round object's equivalents all have the same point, since spinning it doesn't move its axis.
+inline fn equivalent(kind: Kind, pose: Point, at: Int) -> Point {
+  proved require 0 <= at < equivalent_count(kind)
+
   match kind {
-    :finite(listed) => {
-      // A standard has the largest w of its equivalents. So if one of those is near the pose, the
-      // standard's w is nearly as large as the pose's, and so is that of any point near it.
-      lowest = pose.w - 2.0 * radius - 100.0 * rounding
-      var points = List<Point>()
-      for turn in listed.turns {
-        invariant every point in points { is_in_range(point) }
+    :finite(listed) => rotation.turned(pose, listed.turns[at])
+    :round(_) => pose
+  }
+}
 
-        w = rotation.turned(pose, turn).w
-        if w >= lowest { points.push(rotation.turned(pose, turn)) }
-        if -w >= lowest { points.push(-rotation.turned(pose, turn)) }
-      }
+inline fn equivalent_count(kind: Kind) -> Size {
+  match kind {
+    :finite(listed) => listed.turns.size
+    :round(_) => 1
+  }
+}
 
-      points
-    }
-    :round(axis) => if axis.ends is :alike { [pose, -pose] } else { [pose] }
+// A quaternion's opposite is the same rotation, and an axis's is the object end over end.
+inline fn has_opposites(kind: Kind) -> Bool {
+  match kind {
+    :finite(_) => true
+    :round(axis) => axis.ends is :alike
   }
 }
 
@@ -130,6 +151,15 @@ pub spec fn is_step(kind: Kind, pose: Point, point: Point, radius: F64) -> Bool 
     :finite(listed) => is_step_by(listed.turns, pose, point, radius)
     :round(axis) =>
       is_close(point, pose, radius) or (axis.ends is :alike and is_close(point, -pose, radius))
+  }
+}
+
+// The same, for only the first `count` of a pose's equivalents.
+spec fn is_step_before(kind: Kind, count: Int, pose: Point, point: Point, radius: F64) -> Bool {
+  match kind {
+    :finite(listed) =>
+      0 <= count <= listed.turns.size and is_step_by(listed.turns[..count], pose, point, radius)
+    :round(_) => count >= 1 and is_step(kind, pose, point, radius)
   }
 }
 
