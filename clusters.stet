@@ -97,7 +97,7 @@ fn Symmetry.assign(
 ) -> (List<Int>, List<Int?>) {
   spec steps = Steps { symmetry: self, points, radius }
 
-  proved require weights.size == points.size and every point in points { is_pose(point) }
+  proved require weights.size == points.size and every point in points { is_well_in_range(point) }
 
   claim steps.is_assigned(result.0, result.1)
 

@@ -45,7 +45,7 @@ pub fn Symmetry.groups(self, measurements: [Rotation], max_gap: Gap) -> List<Lis
 fn Symmetry.first_members(self, points: [Point], radius: F64) -> List<Int> {
   spec steps = Steps { symmetry: self, points, radius }
 
-  proved require every point in points { is_pose(point) }
+  proved require every point in points { is_well_in_range(point) }
 
   claim result.size == points.size and every first in result { 0 <= first < points.size }
   claim every a in 0..points.size {

@@ -16,7 +16,7 @@ import ./inner/finite
 import ./inner/kind { Kind, Listed }
 import ./inner/neighbors
 import ./inner/pool { Pool }
-import ./inner/reach { is_pose }
+import ./inner/reach { is_well_in_range }
 import ./inner/rotation { Point, rounding }
 import ./inner/round
 

@@ -8,7 +8,7 @@ import ./kind { Kind }
 import ./neighbors { lookalikes }
 import ./patches { Patches }
 import ./ranking { Ranking }
-import ./reach { is_pose }
+import ./reach { is_well_in_range }
 import ./rotation { Point }
 import ./tally { Search, Tally }
 
@@ -26,12 +26,12 @@ pub type Candidates {
   limits: Ranking,
   patches: Patches,
 }
-  claim every point in @points { is_pose(point) }
+  claim every point in @points { is_well_in_range(point) }
 
 // Each point that weighs more than 0 is a candidate. The weights' exact total has to be finite.
 pub fn Candidates.new(points: [Point], weights: [F64], radius: F64) -> Candidates {
   require points.size >= 1, weights.size == points.size
-  proved require every point in points { is_pose(point) }
+  proved require every point in points { is_well_in_range(point) }
 
   limits = weights.map(weight => if weight > 0.0 { F64.max_value() } else { 0.0 })
   patches = Patches.new(points, widest_batch * radius)

@@ -10,7 +10,7 @@ import ./algebra { product }
 import ./finite
 import ./kind { Kind }
 import ./pool { Pool }
-import ./reach { is_close, is_in_range, is_pose }
+import ./reach { is_close, is_in_range, is_well_in_range }
 import ./rotation { Point, Rotation, rounding }
 
 // A standard's w can be short of the largest by `rounding`, where equivalents tie, and products add
@@ -21,7 +21,7 @@ const standard_slack = 100.0 * rounding
 // Any of an orientation's points would do. Keeping the standard ones puts them all in one small
 // region, so that a search from most of the others ends at once.
 fn point_of(kind: Kind, orientation: Rotation) -> Point {
-  claim is_pose(result)
+  claim is_well_in_range(result)
 
   match kind {
     :finite(listed) => {
@@ -33,7 +33,7 @@ fn point_of(kind: Kind, orientation: Rotation) -> Point {
 }
 
 pub fn points(kind: Kind, measurements: [Rotation]) -> List<Point> {
-  claim result.size == measurements.size and every point in result { is_pose(point) }
+  claim result.size == measurements.size and every point in result { is_well_in_range(point) }
 
   measurements.map(measured => point_of(kind, measured))
 }
@@ -50,7 +50,7 @@ pub fn radius(kind: Kind, max_gap: F64) -> F64 {
 
 // Takes the points that are near any point that stands for one of the poses.
 pub fn take_near(kind: Kind, poses: [Point], radius: F64, edit pool: Pool) -> List<Int> {
-  proved require every pose in poses { is_pose(pose) }
+  proved require every pose in poses { is_well_in_range(pose) }
 
   claim identical(pool.points, old pool.points)
   claim every id: Int {
@@ -82,7 +82,7 @@ pub fn take_near(kind: Kind, poses: [Point], radius: F64, edit pool: Pool) -> Li
 // Returns the points that stand for one pose, but not those that are too far from every standard
 // orientation to have a neighbor. Moving the pose moves each by no more.
 pub fn lookalikes(kind: Kind, pose: Point, radius: F64) -> List<Point> {
-  proved require is_pose(pose)
+  proved require is_well_in_range(pose)
 
   claim every point in result { is_in_range(point) }
 

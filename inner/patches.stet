@@ -1,7 +1,7 @@
 // Gathers points into nested patches of neighbors, so that one search can stand for many.
 
 import sorted
-import ./reach { bounds_of, is_pose }
+import ./reach { bounds_of, is_well_in_range }
 import ./rotation { Point, rounding }
 import ./tally { max_searches }
 
@@ -11,7 +11,7 @@ pub type Patch {
   pub readonly center: Point,
   pub readonly radius: F64,
 }
-  claim is_pose(@center)
+  claim is_well_in_range(@center)
 
 // Patches that are side by side. `nest` has the positions of the batches that hold all of them,
 // from the largest down to this one.
@@ -21,11 +21,11 @@ type Batch { patches: List<Patch>, nest: List<Int> } where patches.size <= max_s
 pub type Patches { batches: List<Batch>, innermost: List<Int?> }
 
 type Entry { point: Point, id: Int }
-  claim is_pose(@point)
+  claim is_well_in_range(@point)
 
 // Points only share a batch if they're all within `widest` of its middle.
 pub fn Patches.new(points: [Point], widest: F64) -> Patches {
-  proved require every point in points { is_pose(point) }
+  proved require every point in points { is_well_in_range(point) }
 
   var patches = Patches { batches: [], innermost: List.filled<Int?>(points.size, none) }
   var entries = List.filled_by(points.size, id => Entry { point: points[id], id })
@@ -110,7 +110,7 @@ fn patch_of(entries: [Entry]) -> Patch {
 fn enclose(entries: [Entry]) -> (Point, F64) {
   require entries.size >= 1
 
-  claim is_pose(result.0)
+  claim is_well_in_range(result.0)
 
   bounds = bounds_of(entries, entry => entry.point)
   center = (bounds.low + bounds.high) / 2.0

@@ -19,8 +19,8 @@ pub fn bounds_of<T>(items: [T], point_of: pure fn(T) -> Point) -> Bounds {
 
   claim is_in_range(result.low) and is_in_range(result.high)
   claim every item in items { is_inside(point_of(item), result) }
-  claim if every item in items { is_pose(point_of(item)) } {
-    is_pose(result.low) and is_pose(result.high)
+  claim if every item in items { is_well_in_range(point_of(item)) } {
+    is_well_in_range(result.low) and is_well_in_range(result.high)
   }
 
   var low = point_of(items[0]), high = low
@@ -92,9 +92,9 @@ pub spec fn is_in_range(point: Point) -> Bool {
     and point.w.abs() <= 100.0
 }
 
-// Holds of a pose's point, whose length is 1, and of any point between some. It only says enough to
-// keep their equivalents in range.
-pub spec fn is_pose(point: Point) -> Bool {
+// A point that's this small is still in range once it's been turned. That holds of a pose's point,
+// whose length is 1, and of any point between some.
+pub spec fn is_well_in_range(point: Point) -> Bool {
   point.x.abs() <= 20.0
     and point.y.abs() <= 20.0
     and point.z.abs() <= 20.0
