@@ -2,7 +2,7 @@
 //
 // Each orientation is mapped to a point in four dimensions. A pose's equivalents have other points,
 // which stand for it too. Two poses are close when one's point is within a radius of a point that
-// stands for the other.
+// stands for the other. entries.stet says which trees the points are kept in, and why.
 
 import math { pi }
 import vectors { Vec4, vec4 }

@@ -1,6 +1,7 @@
 // Gathers points into nested patches of neighbors, so that one search can stand for many.
 
 import sorted
+import ./entries { Entry, entries_of }
 import ./reach { bounds_of, is_well_in_range }
 import ./rotation { Point, rounding }
 import ./tally { max_searches }
@@ -20,15 +21,12 @@ type Batch { patches: List<Patch>, nest: List<Int> } where patches.size <= max_s
 // `innermost` has the position of the smallest batch that each point is in, if any.
 pub type Patches { batches: List<Batch>, innermost: List<Int?> }
 
-type Entry { point: Point, id: Int }
-  claim is_well_in_range(@point)
-
 // Points only share a batch if they're all within `widest` of its middle.
 pub fn Patches.new(points: [Point], widest: F64) -> Patches {
   proved require every point in points { is_well_in_range(point) }
 
   var patches = Patches { batches: [], innermost: List.filled<Int?>(points.size, none) }
-  var entries = List.filled_by(points.size, id => Entry { point: points[id], id })
+  var entries = entries_of(points)
   patches.add(edit entries, [], widest)
   patches
 }
@@ -52,6 +50,9 @@ fn Patches.batch(self, at: Int) -> read Batch {
 // Splits the entries into patches, and then does the same to each of those. `outer` has the
 // batches that they're in already.
 fn Patches.add(edit self, edit entries: [Entry], outer: [Int], widest: F64) {
+  proved require are_well_in_range(entries)
+
+  claim are_well_in_range(entries)
   decreases entries.size
 
   if entries.size <= 1 { return }
@@ -85,13 +86,15 @@ fn Patches.add(edit self, edit entries: [Entry], outer: [Int], widest: F64) {
 // Reorders the entries so that each run of `size` is close together.
 fn arrange(edit entries: [Entry], size: Size) {
   require size >= 1
+  proved require are_well_in_range(entries)
 
+  claim are_well_in_range(entries)
   decreases entries.size
 
   if entries.size <= size { return }
   half = entries.size.ceil_div(size) / 2 * size
   bounds = bounds_of(entries, entry => entry.point)
-  axis = (bounds.high - bounds.low).dominant_axis()
+  axis = bounds.longest_side()
   sorted.select_nth(edit entries, half, (a, b) => a.point.component(axis) < b.point.component(axis))
 
   // allow(deep-input): each call has about half of the entries.
@@ -101,6 +104,7 @@ fn arrange(edit entries: [Entry], size: Size) {
 
 fn patch_of(entries: [Entry]) -> Patch {
   require entries.size >= 1
+  proved require are_well_in_range(entries)
 
   (center, radius) = enclose(entries)
   Patch { members: entries.map(entry => entry.id), center, radius: radius + rounding }
@@ -109,6 +113,7 @@ fn patch_of(entries: [Entry]) -> Patch {
 // Returns the middle of the entries' box, and how far the farthest is from that.
 fn enclose(entries: [Entry]) -> (Point, F64) {
   require entries.size >= 1
+  proved require are_well_in_range(entries)
 
   claim is_well_in_range(result.0)
 
@@ -120,4 +125,8 @@ fn enclose(entries: [Entry]) -> (Point, F64) {
   }
 
   (center, farthest.sqrt())
+}
+
+spec fn are_well_in_range(entries: [Entry]) -> Bool {
+  every entry in entries { is_well_in_range(entry.point) }
 }

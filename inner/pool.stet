@@ -4,6 +4,7 @@
 // where listing each point's neighbors would read it once for every point in it. Places are
 // searched together too, so a cluster that's just out of their reach isn't read once for each.
 
+import ./entries { Entry, entries_of }
 import ./reach { Bounds, bounds_of, is_beyond, is_close, is_in_range, is_inside }
 import ./rotation { Point, rounding }
 
@@ -15,7 +16,6 @@ pub type Pool { root: Node, pub readonly points: ProofOnly<List<Point>> }
 
 // A node's bounds hold all the points that it began with.
 type Node = empty | leaf(Bounds, List<Entry>) | fork(Bounds, Node, Node)
-type Entry { point: Point, id: Int }
 
 pub fn Pool.new(points: [Point]) -> Pool {
   proved require every point in points { is_in_range(point) }
@@ -23,7 +23,7 @@ pub fn Pool.new(points: [Point]) -> Pool {
   claim identical(result.points, points)
   claim every id: Int { result.has(id) == (0 <= id < points.size) }
 
-  var entries = List.filled_by(points.size, id => Entry { point: points[id], id })
+  var entries = entries_of(points)
   Pool { root: build(edit entries, proof_only(points)), points: proof_only(points) }
 }
 
@@ -75,7 +75,7 @@ fn build(edit entries: [Entry], points: ProofOnly<List<Point>>) -> Node {
     return :leaf(bounds, copy entries)
   }
 
-  axis = (high - low).dominant_axis()
+  axis = bounds.longest_side()
   split = partition(edit entries, axis, (low + high).component(axis) / 2.0)
   if split == 0 or split == entries.size { panic("the middle of a side has a point at each end") }
 

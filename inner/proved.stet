@@ -7,6 +7,7 @@ import ./algebra
 import ./alignment
 import ./candidates
 import ./closure
+import ./entries
 import ./finite
 import ./fit
 import ./frame

@@ -1,9 +1,10 @@
 // Adds up the weight of the points that are near some places, while points are being removed.
 //
 // It's a k-d tree in which each branch knows its weight, so a search only reads the points that are
-// around the edge of its reach. A Pool doesn't keep weights too, since that slows `groups` down.
+// around the edge of its reach.
 
 import vectors { vec4 }
+import ./entries { Entry, entries_of }
 import ./reach { Bounds, bounds_of, is_beyond, is_close, is_covered, is_in_range }
 import ./rotation { Point }
 
@@ -25,8 +26,6 @@ type Node { bounds: Bounds, weight: F64, parts: Parts }
 // A fork's number is how many points its left branch began with.
 type Parts = leaf(List<Row>) | fork(Size, Node, Node)
 
-type Entry { point: Point, weight: F64, id: Int }
-
 // Points side by side, so that vector instructions can test them together. Spare lanes weigh 0.
 type Row { x: Lanes, y: Lanes, z: Lanes, w: Lanes, weight: Lanes }
 type Lanes = [F64; lanes]
@@ -37,9 +36,8 @@ pub fn Tally.new(points: [Point], weights: [F64]) -> Tally {
   require points.size >= 1, weights.size == points.size
   proved require every point in points { is_in_range(point) }
 
-  var entries =
-    List.filled_by(points.size, id => Entry { point: points[id], weight: weights[id], id })
-  root = build(edit entries)
+  var entries = entries_of(points)
+  root = build(edit entries, weights)
   var places = List.filled<Size>(points.size, 0)
   for place, entry in entries { places[entry.id] = place }
   Tally { root, places }
@@ -62,36 +60,39 @@ pub fn Tally.remove(edit self, id: Int) {
 }
 
 // Leaves the entries in the order of the leaves.
-fn build(edit entries: [Entry]) -> Node {
+fn build(edit entries: [Entry], weights: [F64]) -> Node {
   require entries.size >= 1
-  proved require every entry in entries { is_in_range(entry.point) }
+  proved require every entry in entries {
+    is_in_range(entry.point) and 0 <= entry.id < weights.size
+  }
 
   claim is_permutation(entries, old entries)
   decreases entries.size
 
   bounds = bounds_of(entries, entry => entry.point)
   parts = if entries.size <= leaf_size {
-    Parts.leaf(entries.chunks(lanes).map(chunk => row_of(chunk)))
+    Parts.leaf(entries.chunks(lanes).map(chunk => row_of(chunk, weights)))
   } else {
-    axis = (bounds.high - bounds.low).dominant_axis()
+    axis = bounds.longest_side()
     entries.sort_by(entry => entry.point.component(axis))
     half = entries.size / 2
 
     // allow(deep-input): each call has half of the entries.
-    Parts.fork(half, build(edit entries[..half]), build(edit entries[half..]))
+    Parts.fork(half, build(edit entries[..half], weights), build(edit entries[half..], weights))
   }
 
   Node { bounds, weight: parts.weight(), parts }
 }
 
-fn row_of(entries: [Entry]) -> Row {
+fn row_of(entries: [Entry], weights: [F64]) -> Row {
   require entries.size <= lanes
+  proved require every entry in entries { 0 <= entry.id < weights.size }
 
   zeros = [0.0; lanes]
   var row = Row { x: zeros, y: zeros, z: zeros, w: zeros, weight: zeros }
-  for lane, Entry { point, weight, .. } in entries {
+  for lane, Entry { point, id } in entries {
     (row.x[lane], row.y[lane], row.z[lane], row.w[lane]) = (point.x, point.y, point.z, point.w)
-    row.weight[lane] = weight
+    row.weight[lane] = weights[id]
   }
 
   row
