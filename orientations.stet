@@ -11,11 +11,13 @@ import math { pi }
 import random
 import vectors { vec3 }
 import ./inner/candidates { Candidates }
-import ./inner/closure
+import ./inner/completion
+import ./inner/completion_rules { do_not_close, is_complete }
 import ./inner/finite
 import ./inner/kind { Kind, Listed }
 import ./inner/neighbors
 import ./inner/pool { Pool }
+import ./inner/products { products_among }
 import ./inner/reach { is_well_in_range }
 import ./inner/rotation { Point, rounding }
 import ./inner/round
@@ -71,17 +73,17 @@ pub fn Symmetry.generated_by(generators: [Rotation], limits: Limits = Limits {})
   claim if succeeds {
     result.rotations() is some(listed)
       and 1 <= listed.size <= limits.max_size
-      and closure.is_complete(listed, generators, limits.tolerance)
+      and is_complete(listed, generators, limits.tolerance)
   }
 
   claim if fails {
     any products: List<Rotation> {
-      closure.do_not_close(products, generators, limits.size_limit(), limits.tolerance)
+      do_not_close(products, generators, limits.size_limit(), limits.tolerance)
     }
   }
 
   proof rotation.products_return()
-  turns = closure.complete(generators, limits.size_limit(), limits.tolerance)
+  turns = completion.complete(generators, limits.size_limit(), limits.tolerance)
     else complete_as_default(generators, limits)
     else fail DoesNotClose { limits }
 
@@ -93,7 +95,7 @@ pub fn Symmetry.generated_by(generators: [Rotation], limits: Limits = Limits {})
 // near as the default asks.
 fn complete_as_default(generators: [Rotation], limits: Limits) -> List<Rotation>? {
   claim if result is some(turns) {
-    turns.size <= limits.max_size and closure.is_complete(turns, generators, limits.tolerance)
+    turns.size <= limits.max_size and is_complete(turns, generators, limits.tolerance)
   }
 
   usual = Limits {}
@@ -101,9 +103,9 @@ fn complete_as_default(generators: [Rotation], limits: Limits) -> List<Rotation>
 
   // Rough products can outnumber the symmetry's rotations, so they get the default's room at least.
   room = max(limits.size_limit(), usual.max_size)
-  turns = try closure.complete(generators, room, usual.tolerance)
+  turns = try completion.complete(generators, room, usual.tolerance)
   if turns.size > limits.size_limit() { return none }
-  closure.products_among(turns, generators, limits.tolerance)
+  products_among(turns, generators, limits.tolerance)
 }
 
 // The symmetry of an object that looks the same after any turn about `axis`, which is in the

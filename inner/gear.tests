@@ -1,11 +1,11 @@
 import random
-import ./closure
+import ./completion
 import ./rotation { about }
 
 fn turns_of(sides: Int, is_prism: Bool, tilt: Rotation) -> List<Rotation> {
   spin = about(tilt.rotate(vec3(0.0, 0.0, 1.0)), 2.0 * pi / F64(sides))
   flip = about(tilt.rotate(vec3(1.0, 0.0, 0.0)), pi)
-  closure.complete([spin, flip].first_items(if is_prism { 2 } else { 1 }), 2000, 1e-5)
+  completion.complete([spin, flip].first_items(if is_prism { 2 } else { 1 }), 2000, 1e-5)
     else panic("they close")
 }
 
@@ -54,5 +54,5 @@ test "an icosahedron isn't a gear, though it has many rotations" {
     about(axis / axis.length(), 2.0 * pi / sides)
   })
 
-  expect Gear.of(closure.complete(generators, 60, 1e-5) else panic("they close")) is none
+  expect Gear.of(completion.complete(generators, 60, 1e-5) else panic("they close")) is none
 }

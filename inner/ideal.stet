@@ -5,7 +5,7 @@
 
 import math { pi, tau }
 import extra/space
-import ./closure
+import ./products
 import ./rotation { Rotation, Vector, about }
 
 // A rotation of one of those symmetries either keeps the main axis or moves it by at least 63
@@ -36,7 +36,7 @@ pub fn exact_rotations(rough: [Rotation]) -> List<Rotation>? {
   height = try half_turn_height(order, rough.size)
   flip = about(try at_height(try nearest.axis(), axis, height), pi)
   if rough.size == 2 * order { return spins + spins.map(spin => spin.times(flip)) }
-  turns = closure.products_of([about(axis, tau / F64(order)), flip], rough.size, least_move)
+  turns = products.products_of([about(axis, tau / F64(order)), flip], rough.size, least_move)
   if turns.size == rough.size { turns } else { none }
 }
 

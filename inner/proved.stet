@@ -6,7 +6,8 @@
 import ./algebra
 import ./alignment
 import ./candidates
-import ./closure
+import ./completion
+import ./completion_rules
 import ./entries
 import ./finite
 import ./fit
@@ -14,9 +15,11 @@ import ./frame
 import ./gear
 import ./ideal
 import ./kind
+import ./lookup
 import ./neighbors
 import ./patches
 import ./pool
+import ./products
 import ./ranking
 import ./reach
 import ./rotation
