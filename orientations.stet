@@ -17,7 +17,6 @@ import ./inner/finite
 import ./inner/kind { Kind, Listed }
 import ./inner/neighbors
 import ./inner/pool { Pool }
-import ./inner/products { products_among }
 import ./inner/reach { is_well_in_range }
 import ./inner/rotation { Point, rounding }
 import ./inner/round
@@ -34,12 +33,12 @@ pub type MaxSize = Int where it >= 1
 pub type Tolerance = F64 where 1e-12 <= it <= 0.01
 
 pub data Limits {
-  // The most rotations that a symmetry may have. The time to complete one, or to refuse it, grows
-  // with the square of its size.
-  max_size: MaxSize = 1000,
+  // The most rotations that a symmetry may have, which is 1,000 by default. The time to complete
+  // one, or to refuse it, grows with the square of its size.
+  max_size: MaxSize = completion.default_max_size,
   // Rotations that are within this angle count as the same, so no generator is further than this
-  // from the completed symmetry. The default suits generators that are good to six decimal places.
-  tolerance: Tolerance = 1e-5,
+  // from the completed symmetry. The default, 1e-5, suits generators with six decimal places.
+  tolerance: Tolerance = completion.default_tolerance,
 }
 
 // Returns `max_size`, or 1 / `tolerance` if that's less. The steps of a finer symmetry couldn't be
@@ -84,28 +83,9 @@ pub fn Symmetry.generated_by(generators: [Rotation], limits: Limits = Limits {})
 
   proof rotation.products_return()
   turns = completion.complete(generators, limits.size_limit(), limits.tolerance)
-    else complete_as_default(generators, limits)
     else fail DoesNotClose { limits }
 
   Symmetry { kind: :finite(Listed.of(turns)) }
-}
-
-// Returns the symmetry that the default tolerance finds, if the caller's is wider and it fits. A
-// wider one puts more near misses down to chance, but that's no reason to doubt those that are as
-// near as the default asks.
-fn complete_as_default(generators: [Rotation], limits: Limits) -> List<Rotation>? {
-  claim if result is some(turns) {
-    turns.size <= limits.max_size and is_complete(turns, generators, limits.tolerance)
-  }
-
-  usual = Limits {}
-  if limits.tolerance <= usual.tolerance { return none }
-
-  // Rough products can outnumber the symmetry's rotations, so they get the default's room at least.
-  room = max(limits.size_limit(), usual.max_size)
-  turns = try completion.complete(generators, room, usual.tolerance)
-  if turns.size > limits.size_limit() { return none }
-  products_among(turns, generators, limits.tolerance)
 }
 
 // The symmetry of an object that looks the same after any turn about `axis`, which is in the

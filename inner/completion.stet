@@ -1,4 +1,10 @@
 // Completes a symmetry, by finding all the rotations that its generators make.
+//
+// Generators are often rounded, so there are three attempts. The first to succeed is the answer.
+// 1. `by_products`: their products close to within the tolerance. If that could be chance, the
+//    second attempt is preferred.
+// 2. `by_nearness`: each is within the tolerance of a symmetry that's plainly the one meant.
+// 3. `as_default`: the tolerance is wider than the default, and those two succeed at the default.
 
 import math { tau }
 import ./completion_rules {
@@ -11,13 +17,31 @@ import ./lookup { has_near }
 import ./products { products_among, products_of }
 import ./rotation { Rotation, rounding }
 
+pub const default_max_size = 1000
+pub const default_tolerance: F64 = 1e-5
+
 // About 1/2,000 of a turn. At six places, the number of finer steps in a turn would be a guess. So
 // they're only recognized at a tolerance under the default, which says that they have more places.
-const finest_rounded_step = F64(1e-5).sqrt()
+const finest_rounded_step = default_tolerance.sqrt()
 
 // Returns the exact symmetry that the generators make to within `tolerance`, starting with the
 // identity, or none if it has more than `max_size` rotations or there isn't one.
 pub fn complete(generators: [Rotation], max_size: Size, tolerance: F64) -> List<Rotation>? {
+  require max_size >= 1, tolerance >= rounding
+
+  claim if result is some(turns) {
+    turns.size <= max_size and is_complete(turns, generators, tolerance)
+  }
+
+  claim if result is none {
+    any products: List<Rotation> { do_not_close(products, generators, max_size, tolerance) }
+  }
+
+  at_tolerance(generators, max_size, tolerance) else as_default(generators, max_size, tolerance)
+}
+
+// Makes the first two attempts.
+fn at_tolerance(generators: [Rotation], max_size: Size, tolerance: F64) -> List<Rotation>? {
   require max_size >= 1, tolerance >= rounding
 
   claim if result is some(turns) {
@@ -83,6 +107,22 @@ fn by_nearness(generators: [Rotation], max_size: Size, tolerance: F64) -> List<R
 
   turns = try made_exact(rougher, generators, tolerance)
   if could_be_chance(turns, generators, tolerance) { none } else { turns }
+}
+
+// Returns the symmetry that the default tolerance finds, if the caller's is wider and it fits. A
+// wider one puts more near misses down to chance, but that's no reason to doubt those that are as
+// near as the default asks.
+fn as_default(generators: [Rotation], max_size: Size, tolerance: F64) -> List<Rotation>? {
+  claim if result is some(turns) {
+    turns.size <= max_size and is_complete(turns, generators, tolerance)
+  }
+
+  if tolerance <= default_tolerance { return none }
+
+  // Rough products can outnumber the symmetry's rotations, so they get the default's room at least.
+  turns = try at_tolerance(generators, max(max_size, default_max_size), default_tolerance)
+  if turns.size > max_size { return none }
+  products_among(turns, generators, tolerance)
 }
 
 // The rough products would put the generators' errors into every distance, so they're only used to
