@@ -14,7 +14,7 @@ import ./finite
 import ./fit
 import ./ideal
 import ./lookup { has_near }
-import ./products { products_among, products_of }
+import ./products
 import ./rotation { Rotation, rounding }
 
 pub const default_max_size = 1000
@@ -34,7 +34,7 @@ pub fn complete(generators: [Rotation], max_size: Size, tolerance: F64) -> List<
   }
 
   claim if result is none {
-    any products: List<Rotation> { do_not_close(products, generators, max_size, tolerance) }
+    any listed: List<Rotation> { do_not_close(listed, generators, max_size, tolerance) }
   }
 
   at_tolerance(generators, max_size, tolerance) else as_default(generators, max_size, tolerance)
@@ -49,7 +49,7 @@ fn at_tolerance(generators: [Rotation], max_size: Size, tolerance: F64) -> List<
   }
 
   claim if result is none {
-    any products: List<Rotation> { do_not_close(products, generators, max_size, tolerance) }
+    any listed: List<Rotation> { do_not_close(listed, generators, max_size, tolerance) }
   }
 
   closed = by_products(generators, max_size, tolerance)
@@ -73,10 +73,10 @@ fn by_products(generators: [Rotation], max_size: Size, tolerance: F64) -> List<R
   }
 
   claim if result is none {
-    any products: List<Rotation> { do_not_close(products, generators, max_size, tolerance) }
+    any listed: List<Rotation> { do_not_close(listed, generators, max_size, tolerance) }
   }
 
-  rough = products_of(generators, max_size, tolerance)
+  rough = products.as_multiplied(generators, max_size, tolerance)
   if rough.size > max_size { return none }
   if made_exact(rough, generators, tolerance) is some(turns) { return turns }
 
@@ -102,7 +102,7 @@ fn by_nearness(generators: [Rotation], max_size: Size, tolerance: F64) -> List<R
 
   // A prism has two rotations for each step.
   most = (2.0 * tau / slack).to_int_clamped(1, max_size)
-  rougher = products_of(generators, most, slack)
+  rougher = products.as_multiplied(generators, most, slack)
   if rougher.size > most { return none }
 
   turns = try made_exact(rougher, generators, tolerance)
@@ -122,7 +122,7 @@ fn as_default(generators: [Rotation], max_size: Size, tolerance: F64) -> List<Ro
   // Rough products can outnumber the symmetry's rotations, so they get the default's room at least.
   turns = try at_tolerance(generators, max(max_size, default_max_size), default_tolerance)
   if turns.size > max_size { return none }
-  products_among(turns, generators, tolerance)
+  products.snapped_to(turns, generators, tolerance)
 }
 
 // The rough products would put the generators' errors into every distance, so they're only used to
@@ -134,7 +134,7 @@ fn made_exact(rough: [Rotation], generators: [Rotation], tolerance: F64) -> List
     turns.size <= rough.size and is_complete(turns, generators, tolerance)
   }
 
-  products_among(
+  products.snapped_to(
     fit.tilt_to_match(try ideal.exact_rotations(rough), generators),
     generators,
     tolerance,

@@ -36,7 +36,7 @@ pub fn exact_rotations(rough: [Rotation]) -> List<Rotation>? {
   height = try half_turn_height(order, rough.size)
   flip = about(try at_height(try nearest.axis(), axis, height), pi)
   if rough.size == 2 * order { return spins + spins.map(spin => spin.times(flip)) }
-  turns = products.products_of([about(axis, tau / F64(order)), flip], rough.size, least_move)
+  turns = products.as_multiplied([about(axis, tau / F64(order)), flip], rough.size, least_move)
   if turns.size == rough.size { turns } else { none }
 }
 

@@ -6,9 +6,9 @@ import ./completion_rules {
 import ./lookup { Hints, find_in_sorted, find_with_hints, has_near, sorted_for_lookup }
 import ./rotation { Rotation, is_near, rounding }
 
-// Returns every product of the generators, starting with the identity, but stops as soon as it has
-// more than `max_size`. Inverses need no step of their own, since in a finite set each is a power.
-pub fn products_of(generators: [Rotation], max_size: Size, tolerance: F64) -> List<Rotation> {
+// Returns every product as it comes out, with the generators' errors in it. Starts with the
+// identity, and stops as soon as it has more than `max_size`.
+pub fn as_multiplied(generators: [Rotation], max_size: Size, tolerance: F64) -> List<Rotation> {
   require max_size >= 1
 
   claim are_products(result, generators) and has_no_repeats(result, tolerance)
@@ -16,72 +16,87 @@ pub fn products_of(generators: [Rotation], max_size: Size, tolerance: F64) -> Li
     is_closed(result, generators, tolerance)
   }
 
-  proof rotation.products_return()
-  var found: List<Rotation> = [Rotation.identity()], done: Size = 0, hints = Hints()
-  while done < found.size {
-    // No generator leads out of the list from the rotations that are done.
-    invariant if tolerance >= rounding {
-      every at in 0..done { lists_products(found, found[at], generators, tolerance) }
-    }
-
-    decreases max_size - done
-
-    for tried, generator in generators {
-      invariant are_products(found, generators) and has_no_repeats(found, tolerance)
-
-      invariant if tolerance >= rounding {
-        lists_products(found, found[done], generators[..tried], tolerance)
-      }
-
-      product = found[done].times(generator)
-      if find_with_hints(found, product, tolerance, edit hints) is not none { continue }
-      found.push(product)
-      if found.size > max_size { return found }
-    }
-
-    done += 1
-  }
-
+  var found: List<Rotation> = [Rotation.identity()]
+  _ = walk(edit found, generators, max_size, tolerance, none)
   found
 }
 
-// Finds the generators' products, and replaces each with the one of a symmetry's rotations that's
-// within `tolerance`. Returns none if one has no such rotation.
-pub fn products_among(
-  symmetry: [Rotation],
-  generators: [Rotation],
-  tolerance: F64,
-) -> List<Rotation>? {
+// Replaces each product with the one of a symmetry's rotations that's within `tolerance`, so that
+// errors don't add up. Returns none if one has no such rotation.
+pub fn snapped_to(symmetry: [Rotation], generators: [Rotation], tolerance: F64) -> List<Rotation>? {
   require symmetry.size >= 1
 
   claim if result is some(turns) {
     turns.size <= symmetry.size and is_complete(turns, generators, tolerance)
   }
 
-  proof rotation.products_return()
+  var found: List<Rotation> = [Rotation.identity()]
   exact = sorted_for_lookup(symmetry)
-  var found: List<Rotation> = [Rotation.identity()], done: Size = 0, hints = Hints()
+  if not walk(edit found, generators, symmetry.size, tolerance, exact) { return none }
+  if generators.all(generator => has_near(found, generator, tolerance)) { found } else { none }
+}
+
+// Adds products to a list that has just the identity, and returns whether they close. It stops if
+// there are more than `max_size`, or if one can't be snapped to the `exact` rotations. Inverses
+// need no step of their own, since in a finite set each is a power.
+fn walk(
+  edit found: List<Rotation>,
+  generators: [Rotation],
+  max_size: Size,
+  tolerance: F64,
+  exact: [Rotation]?,
+) -> Bool {
+  spec is_snapped = exact is not none
+
+  proved require max_size >= 1 and found.size == 1 and identical(found[0], Rotation.identity())
+
+  claim has_no_repeats(found, tolerance)
+  claim if is_snapped {
+    are_near_products(found, generators, tolerance)
+  } else {
+    are_products(found, generators)
+  }
+
+  claim if result { found.size <= max_size } else { is_snapped or found.size > max_size }
+  claim if result and (is_snapped or tolerance >= rounding) {
+    is_closed(found, generators, tolerance)
+  }
+
+  proof rotation.products_return()
+  var done: Size = 0, hints = Hints()
   while done < found.size {
-    invariant are_near_products(found, generators, tolerance) and has_no_repeats(found, tolerance)
-    invariant every at in 0..done { lists_products(found, found[at], generators, tolerance) }
-    decreases symmetry.size - done
+    // No generator leads out of the list from the rotations that are done.
+    invariant if is_snapped or tolerance >= rounding {
+      every at in 0..done { lists_products(found, found[at], generators, tolerance) }
+    }
+
+    decreases max_size - done
 
     for tried, generator in generators {
-      invariant are_near_products(found, generators, tolerance) and has_no_repeats(found, tolerance)
-      invariant lists_products(found, found[done], generators[..tried], tolerance)
+      invariant has_no_repeats(found, tolerance)
+      invariant if is_snapped { are_near_products(found, generators, tolerance) }
+      invariant if not is_snapped { are_products(found, generators) }
+      invariant if is_snapped or tolerance >= rounding {
+        lists_products(found, found[done], generators[..tried], tolerance)
+      }
 
       product = found[done].times(generator)
-      turn = try find_in_sorted(exact, product, tolerance)
-      if find_with_hints(found, turn, tolerance, edit hints) is some(at) {
-        if not is_near(found[at], product, tolerance) { return none }
+      turn = if exact is some(sorted) {
+        find_in_sorted(sorted, product, tolerance) else return false
       } else {
-        if found.size == symmetry.size { return none }
+        product
+      }
+
+      if find_with_hints(found, turn, tolerance, edit hints) is some(at) {
+        if not is_near(found[at], product, tolerance) { return false }
+      } else {
         found.push(turn)
+        if found.size > max_size { return false }
       }
     }
 
     done += 1
   }
 
-  if generators.all(generator => has_near(found, generator, tolerance)) { found } else { none }
+  true
 }
