@@ -20,6 +20,7 @@ import ./inner/pool { Pool }
 import ./inner/reach { is_well_in_range }
 import ./inner/rotation { Point, rounding }
 import ./inner/round
+import ./inner/turn_rules { is_least, joins, makes_alike }
 
 pub type Rotation = rotation.Rotation
 pub type Quaternion = rotation.Quaternion
@@ -110,7 +111,7 @@ pub fn Symmetry.rotations(self) -> List<Rotation>? {
 pub fn Symmetry.distance(self, a: Rotation, b: Rotation) -> F64 {
   claim if @rotations() is some(turns) {
     any gap: Rotation {
-      identical(result, gap.angle()) and finite.is_least(turns, a, b, gap)
+      identical(result, gap.angle()) and is_least(turns, a, b, gap)
     }
   }
 
@@ -124,8 +125,8 @@ pub fn Symmetry.distance(self, a: Rotation, b: Rotation) -> F64 {
 // look the same have the same one, whichever generators the symmetry came from.
 pub fn Symmetry.standard(self, orientation: Rotation) -> Rotation {
   claim if @rotations() is some(turns) {
-    finite.is_least(turns, Rotation.identity(), orientation, result)
-      and finite.makes_alike(turns, Rotation.identity(), orientation, result)
+    is_least(turns, Rotation.identity(), orientation, result)
+      and makes_alike(turns, Rotation.identity(), orientation, result)
   }
 
   @least_turn(Rotation.identity(), orientation)
@@ -135,7 +136,7 @@ pub fn Symmetry.standard(self, orientation: Rotation) -> Rotation {
 // If several are as small, the one whose quaternion has the largest x, then y, then z is chosen.
 pub fn Symmetry.least_turn(self, from: Rotation, to: Rotation) -> Rotation {
   claim if @rotations() is some(turns) {
-    finite.is_least(turns, from, to, result) and finite.makes_alike(turns, from, to, result)
+    is_least(turns, from, to, result) and makes_alike(turns, from, to, result)
   }
 
   match @kind {
@@ -156,8 +157,8 @@ pub fn Symmetry.least_own_turn(self, from: Rotation, to: Rotation) -> OwnTurn {
   claim if @rotations() is some(turns) and result.axis is not none {
     any turn: Rotation {
       identical(result.axis, turn.axis())
-        and finite.is_least(turns, from, to, turn)
-        and finite.joins(turns, from, to, turn)
+        and is_least(turns, from, to, turn)
+        and joins(turns, from, to, turn)
     }
   }
 

@@ -2,8 +2,8 @@
 
 import ./inner/algebra { is_alike, is_within, product }
 import ./inner/alignment
-import ./inner/finite { aligned, half_cosine, is_least }
 import ./inner/rotation { Rotation, point }
+import ./inner/turn_rules { aligned, half_cosine, is_least }
 import ./orientations { Symmetry }
 
 // Each distance is the angle of a rotation, and the cosines of half those angles agree to within

@@ -25,3 +25,5 @@ import ./reach
 import ./rotation
 import ./round
 import ./tally
+import ./turn_lemmas
+import ./turn_rules

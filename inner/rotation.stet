@@ -166,6 +166,13 @@ pub fn is_near(a: Rotation, b: Rotation, tolerance: F64) -> Bool {
   (point(a) - point(b)).length_squared() <= limit or (point(a) + point(b)).length_squared() <= limit
 }
 
+// Returns the cosine of half the angle between two rotations.
+pub fn closeness(a: Rotation, b: Rotation) -> F64 {
+  claim 0.0 <= result <= 4.1
+
+  point(a).dot(point(b)).abs()
+}
+
 // Returns the unit quaternion as a point in four dimensions, with either sign.
 pub fn point(rotation: Rotation) -> Point {
   claim has_length_1(result, 1e-14) and is_small(result)
