@@ -16,6 +16,7 @@ import ./inner/completion_rules { do_not_close, is_complete }
 import ./inner/finite
 import ./inner/kind { Kind, Listed }
 import ./inner/neighbors
+import ./inner/own_turn
 import ./inner/pool { Pool }
 import ./inner/reach { is_well_in_range }
 import ./inner/rotation { Point, rounding }
@@ -165,7 +166,7 @@ pub fn Symmetry.least_own_turn(self, from: Rotation, to: Rotation) -> OwnTurn {
   angle = @distance(from, to)
   if angle <= rounding { return OwnTurn { angle, axis: none } }
   axis = match @kind {
-    :finite(listed) => finite.least_own_turn(listed.turns, listed.frame, from, to).axis()
+    :finite(listed) => own_turn.least_own_turn(listed.turns, listed.frame, from, to).axis()
       else panic("its angle isn't 0")
     :round(round_axis) => round_axis.own_hinge()
   }

@@ -17,6 +17,7 @@ import ./ideal
 import ./kind
 import ./lookup
 import ./neighbors
+import ./own_turn
 import ./patches
 import ./pool
 import ./products
