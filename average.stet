@@ -77,7 +77,7 @@ fn Symmetry.center_of_two<M: Measured>(self, first: Rotation, measurements: [M])
   }
 
   // If several turns are least, the starting end decides, so the order mustn't choose that.
-  if rotation.is_before(@standard(to), @standard(from)) {
+  if ties.is_before(@standard(to), @standard(from)) {
     swap(edit from, edit to)
     swap(edit from_weight, edit to_weight)
   }

@@ -21,6 +21,7 @@ import ./inner/pool { Pool }
 import ./inner/reach { is_well_in_range }
 import ./inner/rotation { Point, rounding }
 import ./inner/round
+import ./inner/ties
 import ./inner/turn_rules { is_least, joins, makes_alike }
 
 pub type Rotation = rotation.Rotation

@@ -5,7 +5,8 @@
 
 import math { pi }
 import ./alignment
-import ./rotation { Rotation, closeness, is_before, point, rounding }
+import ./rotation { Rotation, closeness, point, rounding }
+import ./ties { is_before }
 import ./turn_lemmas { closeness_is_alignment, is_least_if_nearest }
 import ./turn_rules { is_least, is_turn_to, makes_alike }
 

@@ -1,4 +1,4 @@
-// Chooses the axis with the largest x, then y, then z, from those that a symmetry allows.
+// Applies the rule in ties.stet to an own turn's axes, under a symmetry that may be tilted.
 //
 // If x is one of the symmetry's axes, the turns about it leave several axes with the same x.
 // Rounded generators tilt the symmetry, and that mustn't choose among them. Wider ties wouldn't do,
@@ -6,7 +6,8 @@
 
 import math { pi }
 import vectors { vec3 }
-import ./rotation { Rotation, Vector, find_largest, rotate_back, rounding }
+import ./rotation { Rotation, Vector, rotate_back, rounding }
+import ./ties { find_largest }
 
 // A tilt up to this is put down to rounding. Six places can tilt a 500-sided prism by 0.0003.
 const max_tilt = 0.0005

@@ -67,8 +67,8 @@ pub fn Gear.visit_turns<T>(
   }
 }
 
-// Returns the least turn to each pose. One that nearly ties with another is none, since finite.stet
-// has the rule for ties.
+// Returns the least turn to each pose. One that nearly ties with another is none, and is left to
+// finite.stet, which breaks the tie.
 simd fn Gear.least_turns(self, from: Rotation, poses: [Rotation; lanes]) -> [Vector?; lanes] {
   // Start with the turns to the poses as they were given, about the object's own axes.
   back = Vec4.of(-point(from).xyz(), point(from).w)

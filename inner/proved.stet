@@ -26,5 +26,6 @@ import ./reach
 import ./rotation
 import ./round
 import ./tally
+import ./ties
 import ./turn_lemmas
 import ./turn_rules

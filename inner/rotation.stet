@@ -199,37 +199,6 @@ pub fn vector_part(turn: Rotation) -> Vector {
 // Undoes `turn.rotate`.
 pub fn rotate_back(turn: Rotation, vector: Vector) -> Vector { turn.unit.inverse().rotate(vector) }
 
-// Whether `a` is the smaller turn. A tie goes to the larger x, then y, then z. Rounding never
-// breaks a tie, or two copies of a rotation that were computed differently would rank differently.
-pub fn is_before(a: Rotation, b: Rotation) -> Bool {
-  (p, q) = (a.quaternion(), b.quaternion())
-  leads = [b.angle() - a.angle(), p.x - q.x, p.y - q.y, p.z - q.z]
-  leads.first_where(lead => lead.abs() > rounding) is some(lead) and lead > 0.0
-}
-
-// Returns the position of the vector with the largest x, then y, then z. Parts tie if they're
-// within rounding of the largest, and not of each other, so near ties can't add up along the list.
-pub fn find_largest(rivals: [Vector]) -> Int {
-  require rivals.size >= 1
-
-  claim 0 <= result < rivals.size
-
-  var x = -F64.infinity(), y = -F64.infinity(), z = -F64.infinity(), best = 0
-  for v in rivals {
-    if v.x > x { x = v.x }
-  }
-
-  for v in rivals {
-    if v.x >= x - rounding and v.y > y { y = v.y }
-  }
-
-  for at, v in rivals {
-    if v.x >= x - rounding and v.y >= y - rounding and v.z > z { (best, z) = (at, v.z) }
-  }
-
-  best
-}
-
 // Scales a vector from outside to a length of 1.
 pub fn direction_of(axis: Vector) -> Vector fails InvalidInput {
   claim succeeds == is_direction(axis)

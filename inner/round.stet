@@ -2,9 +2,9 @@
 // points.
 
 import math { pi }
-import vectors { vec3 }
 import ./algebra
-import ./rotation { Rotation, Vector, about, is_before, rounding }
+import ./rotation { Rotation, Vector, about, rounding }
+import ./ties { is_before, standard_hinge }
 
 // A cone's ends differ. A plain rod's are alike, so it also looks the same end over end.
 pub type Ends = different | alike
@@ -55,13 +55,4 @@ fn swing(start: Vector, goal: Vector) -> Rotation {
   (across, along) = (hinge.length(), start.dot(goal))
   if along < 0.0 and across <= rounding { return about(standard_hinge(start), pi) }
   about(hinge.normalize() else return Rotation.identity(), across.atan2(along))
-}
-
-// Any half turn that's square to a direction reverses it. This picks the one that `is_before`
-// would, whose axis has the largest x, or failing that the largest y.
-fn standard_hinge(direction: Vector) -> Vector {
-  is_along_x = vec3(1.0, 0.0, 0.0).cross(direction).length() <= rounding
-  wanted = if is_along_x { vec3(0.0, 1.0, 0.0) } else { vec3(1.0, 0.0, 0.0) }
-  hinge = direction.cross(wanted.cross(direction))
-  hinge / hinge.length()
 }
