@@ -18,6 +18,8 @@ import ./rotation { Point, Rotation, rounding }
 // nothing, while too little would miss a neighbor.
 const standard_slack = 100.0 * rounding
 
+const no_turn: List<Rotation> = [Rotation.identity()]
+
 // Any of an orientation's points would do. Keeping the standard ones puts them all in one small
 // region, so that a search from most of the others ends at once.
 fn point_of(kind: Kind, orientation: Rotation) -> Point {
@@ -61,18 +63,20 @@ pub fn take_near(kind: Kind, poses: [Point], radius: F64, edit pool: Pool) -> Li
 
   claim every id: Int { result.has(id) == ((old pool).has(id) and not pool.has(id)) }
 
+  Equivalents { turns, has_opposites } = equivalents(kind)
   var taken = List<Int>()
-  for at in 0..equivalent_count(kind) {
+  for at, turn in turns {
     invariant every id: Int {
       pool.has(id)
         == ((old pool).has(id)
-          and not any pose in poses { is_step_before(kind, at, pose, pool.points[id], radius) })
+          and not any pose in poses { is_step_by(turns[..at], pose, pool.points[id], radius) })
     }
 
-    centers = poses.map(pose => equivalent(kind, pose, at))
+    var centers = poses.map(pose => rotation.turned(pose, turn))
     pool.take_near(centers, radius, edit taken)
-    if has_opposites(kind) {
-      pool.take_near(centers.map(center => -center), radius, edit taken)
+    if has_opposites {
+      for edit center in centers { center = -center }
+      pool.take_near(centers, radius, edit taken)
     }
   }
 
@@ -90,41 +94,30 @@ pub fn lookalikes(kind: Kind, pose: Point, radius: F64) -> List<Point> {
   // standard's w is nearly as large as the pose's, and so is that of any point near it. A round
   // object's w is always 0, so none of its points is left out.
   lowest = pose.w - 2.0 * radius - standard_slack
+  Equivalents { turns, has_opposites } = equivalents(kind)
   var found = List<Point>()
-  for at in 0..equivalent_count(kind) {
+  for turn in turns {
     invariant every point in found { is_in_range(point) }
 
-    w = equivalent(kind, pose, at).w
-    if w >= lowest { found.push(equivalent(kind, pose, at)) }
-    if -w >= lowest and has_opposites(kind) { found.push(-equivalent(kind, pose, at)) }
+    point = rotation.turned(pose, turn)
+    if point.w.abs() < lowest { continue }
+    if point.w >= lowest { found.push(point) }
+    if has_opposites and -point.w >= lowest { found.push(-point) }
   }
 
   found
 }
 
-// The points that stand for a pose are its equivalents', and their opposites if it has those. A
-// round object's equivalents all have the same point, since spinning it doesn't move its axis.
-inline fn equivalent(kind: Kind, pose: Point, at: Int) -> Point {
-  proved require 0 <= at < equivalent_count(kind)
+// The points that stand for a pose are its own point, turned by each of `turns`, and the opposites
+// of those if it `has_opposites`.
+data Equivalents { turns: [Rotation], has_opposites: Bool }
 
+// A quaternion's opposite is the same rotation. A round object's spins don't move its axis, and the
+// opposite of that is the object end over end.
+fn equivalents(kind: Kind) -> Equivalents {
   match kind {
-    :finite(listed) => rotation.turned(pose, listed.turns[at])
-    :round(_) => pose
-  }
-}
-
-inline fn equivalent_count(kind: Kind) -> Size {
-  match kind {
-    :finite(listed) => listed.turns.size
-    :round(_) => 1
-  }
-}
-
-// A quaternion's opposite is the same rotation, and an axis's is the object end over end.
-inline fn has_opposites(kind: Kind) -> Bool {
-  match kind {
-    :finite(_) => true
-    :round(axis) => axis.ends is :alike
+    :finite(listed) => Equivalents { turns: listed.turns, has_opposites: true }
+    :round(axis) => Equivalents { turns: no_turn, has_opposites: axis.ends is :alike }
   }
 }
 
@@ -151,15 +144,6 @@ pub spec fn is_step(kind: Kind, pose: Point, point: Point, radius: F64) -> Bool 
     :finite(listed) => is_step_by(listed.turns, pose, point, radius)
     :round(axis) =>
       is_close(point, pose, radius) or (axis.ends is :alike and is_close(point, -pose, radius))
-  }
-}
-
-// The same, for only the first `count` of a pose's equivalents.
-spec fn is_step_before(kind: Kind, count: Int, pose: Point, point: Point, radius: F64) -> Bool {
-  match kind {
-    :finite(listed) =>
-      0 <= count <= listed.turns.size and is_step_by(listed.turns[..count], pose, point, radius)
-    :round(_) => count >= 1 and is_step(kind, pose, point, radius)
   }
 }
 
