@@ -9,11 +9,15 @@
 // - Patches (patches.stet) hold the places that a Tally is searched from, and aren't searched
 //   themselves. They're cut into as many runs as a Tally can search at once, down to single points.
 
+import ./reach { is_well_in_range }
 import ./rotation { Point }
 
 // A tree reorders its points, so each keeps its position in the list that it came from as its id.
-pub data Entry { point: Point, id: Int }
+pub type Entry { pub readonly point: Point, pub readonly id: Int }
+  claim is_well_in_range(@point)
 
 pub fn entries_of(points: [Point]) -> List<Entry> {
+  proved require every point in points { is_well_in_range(point) }
+
   List.filled_by(points.size, id => Entry { point: points[id], id })
 }

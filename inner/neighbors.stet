@@ -4,6 +4,8 @@
 // which stand for it too. Two poses are close when one's point is within a radius of a point that
 // stands for the other. entries.stet says which trees the points are kept in, and why.
 
+part neighbor_rules
+
 import math { pi }
 import vectors { Vec4, vec4 }
 import ./algebra { product }
@@ -68,18 +70,22 @@ pub fn take_near(kind: Kind, poses: [Point], radius: F64, edit pool: Pool) -> Li
   for at, turn in turns {
     invariant every id: Int {
       pool.has(id)
-        == ((old pool).has(id)
-          and not any pose in poses { is_step_by(turns[..at], pose, pool.points[id], radius) })
+        == ((old pool).has(id) and not any pose in poses {
+          is_near_turned(turns[..at], has_opposites, pose, pool.points[id], radius)
+        })
     }
 
     var centers = poses.map(pose => rotation.turned(pose, turn))
     pool.take_near(centers, radius, edit taken)
     if has_opposites {
+      spec before = centers
       for edit center in centers { center = -center }
+      prove identical(centers, before.map(center => -center))
       pool.take_near(centers, radius, edit taken)
     }
   }
 
+  proof are_steps(kind, turns, has_opposites, radius)
   taken
 }
 
@@ -136,20 +142,4 @@ pub fn set_labels(edit labels: [Int?], members: [Int], label: Int) {
   }
 
   for member in members { labels[member] = label }
-}
-
-// Whether a point is within `radius` of one that stands for a pose.
-pub spec fn is_step(kind: Kind, pose: Point, point: Point, radius: F64) -> Bool {
-  match kind {
-    :finite(listed) => is_step_by(listed.turns, pose, point, radius)
-    :round(axis) =>
-      is_close(point, pose, radius) or (axis.ends is :alike and is_close(point, -pose, radius))
-  }
-}
-
-spec fn is_step_by(turns: [Rotation], pose: Point, point: Point, radius: F64) -> Bool {
-  any turn in turns {
-    is_close(point, product(pose, rotation.point(turn)), radius)
-      or is_close(point, -product(pose, rotation.point(turn)), radius)
-  }
 }

@@ -50,9 +50,6 @@ fn Patches.batch(self, at: Int) -> read Batch {
 // Splits the entries into patches, and then does the same to each of those. `outer` has the
 // batches that they're in already.
 fn Patches.add(edit self, edit entries: [Entry], outer: [Int], widest: F64) {
-  proved require are_well_in_range(entries)
-
-  claim are_well_in_range(entries)
   decreases entries.size
 
   if entries.size <= 1 { return }
@@ -86,9 +83,7 @@ fn Patches.add(edit self, edit entries: [Entry], outer: [Int], widest: F64) {
 // Reorders the entries so that each run of `size` is close together.
 fn arrange(edit entries: [Entry], size: Size) {
   require size >= 1
-  proved require are_well_in_range(entries)
 
-  claim are_well_in_range(entries)
   decreases entries.size
 
   if entries.size <= size { return }
@@ -104,7 +99,6 @@ fn arrange(edit entries: [Entry], size: Size) {
 
 fn patch_of(entries: [Entry]) -> Patch {
   require entries.size >= 1
-  proved require are_well_in_range(entries)
 
   (center, radius) = enclose(entries)
   Patch { members: entries.map(entry => entry.id), center, radius: radius + rounding }
@@ -113,7 +107,6 @@ fn patch_of(entries: [Entry]) -> Patch {
 // Returns the middle of the entries' box, and how far the farthest is from that.
 fn enclose(entries: [Entry]) -> (Point, F64) {
   require entries.size >= 1
-  proved require are_well_in_range(entries)
 
   claim is_well_in_range(result.0)
 
@@ -125,8 +118,4 @@ fn enclose(entries: [Entry]) -> (Point, F64) {
   }
 
   (center, farthest.sqrt())
-}
-
-spec fn are_well_in_range(entries: [Entry]) -> Bool {
-  every entry in entries { is_well_in_range(entry.point) }
 }

@@ -5,7 +5,7 @@
 // searched together too, so a cluster that's just out of their reach isn't read once for each.
 
 import ./entries { Entry, entries_of }
-import ./reach { Bounds, bounds_of, is_beyond, is_close, is_in_range, is_inside }
+import ./reach { Bounds, bounds_of, is_beyond, is_close, is_in_range, is_inside, is_well_in_range }
 import ./rotation { Point, rounding }
 
 const leaf_size = 16
@@ -18,7 +18,7 @@ pub type Pool { root: Node, pub readonly points: ProofOnly<List<Point>> }
 type Node = empty | leaf(Bounds, List<Entry>) | fork(Bounds, Node, Node)
 
 pub fn Pool.new(points: [Point]) -> Pool {
-  proved require every point in points { is_in_range(point) }
+  proved require every point in points { is_well_in_range(point) }
 
   claim identical(result.points, points)
   claim every id: Int { result.has(id) == (0 <= id < points.size) }

@@ -51,12 +51,8 @@ fn walk(
   proved require max_size >= 1 and found.size == 1 and identical(found[0], Rotation.identity())
 
   claim has_no_repeats(found, tolerance)
-  claim if is_snapped {
-    are_near_products(found, generators, tolerance)
-  } else {
-    are_products(found, generators)
-  }
-
+  claim if not is_snapped { are_products(found, generators) }
+  claim if result and is_snapped { are_near_products(found, generators, tolerance) }
   claim if result { found.size <= max_size } else { is_snapped or found.size > max_size }
   claim if result and (is_snapped or tolerance >= rounding) {
     is_closed(found, generators, tolerance)
@@ -65,6 +61,8 @@ fn walk(
   proof rotation.products_return()
   var done: Size = 0, hints = Hints()
   while done < found.size {
+    invariant if is_snapped { are_near_products(found, generators, tolerance) }
+
     // No generator leads out of the list from the rotations that are done.
     invariant if is_snapped or tolerance >= rounding {
       every at in 0..done { lists_products(found, found[at], generators, tolerance) }

@@ -13,7 +13,11 @@ pub fn is_close(point: Point, center: Point, radius: F64) -> Bool {
 pub fn Bounds.at(point: Point) -> Bounds { Bounds { low: point, high: point } }
 
 // Returns the axis along which the box is longest.
-pub fn Bounds.longest_side(self) -> Int { (@high - @low).dominant_axis() }
+pub fn Bounds.longest_side(self) -> Int {
+  claim 0 <= result < 4
+
+  (@high - @low).dominant_axis()
+}
 
 // Returns the smallest box that holds the point of each item.
 pub fn bounds_of<T>(items: [T], point_of: pure fn(T) -> Point) -> Bounds {

@@ -5,7 +5,7 @@
 
 import vectors { vec4 }
 import ./entries { Entry, entries_of }
-import ./reach { Bounds, bounds_of, is_beyond, is_close, is_covered, is_in_range }
+import ./reach { Bounds, bounds_of, is_beyond, is_close, is_covered, is_in_range, is_well_in_range }
 import ./rotation { Point }
 
 // Vector instructions test a point so quickly that large leaves are faster than a deep tree.
@@ -34,7 +34,7 @@ pub data Search { centers: List<Point>, radius: F64 }
 
 pub fn Tally.new(points: [Point], weights: [F64]) -> Tally {
   require points.size >= 1, weights.size == points.size
-  proved require every point in points { is_in_range(point) }
+  proved require every point in points { is_well_in_range(point) }
 
   var entries = entries_of(points)
   root = build(edit entries, weights)
@@ -62,9 +62,7 @@ pub fn Tally.remove(edit self, id: Int) {
 // Leaves the entries in the order of the leaves.
 fn build(edit entries: [Entry], weights: [F64]) -> Node {
   require entries.size >= 1
-  proved require every entry in entries {
-    is_in_range(entry.point) and 0 <= entry.id < weights.size
-  }
+  proved require every entry in entries { 0 <= entry.id < weights.size }
 
   claim is_permutation(entries, old entries)
   decreases entries.size
