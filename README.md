@@ -209,4 +209,4 @@ These are tested against known answers and plain versions, on ten solids, fine g
 - No pose with weight is left a stray if the strays within the radius of it weigh enough for a cluster. A cluster's weight and average are its members'. Equivalent poses change no cluster.
 - A matrix that mirrors, stretches or shears is refused.
 
-slow/readme.sh adds the package to new programs and libraries, and runs the three examples above. It takes minutes, so run it by hand before you hand out a new version. `stet prove` covers the inner modules for any caller, as adding the package does (inner/proved.stet).
+slow/readme.sh adds the package to new programs and libraries, and runs the three examples above. It takes minutes, so run it by hand before you hand out a new version. `stet prove` covers the inner modules for any caller, as adding the package does (inner/any_caller.stet).

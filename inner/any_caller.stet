@@ -21,6 +21,8 @@ import ./own_turn
 import ./patches
 import ./pool
 import ./products
+
+// allow(unread): it's imported only to be proved.
 import ./ranking
 import ./reach
 import ./rotation
