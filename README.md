@@ -140,11 +140,11 @@ The reading with the most weight within the radius becomes a center, and all tha
 - **Set `min_weight` to the least that you'd call an orientation,** such as 1% of the total weight. At 0, every reading that has weight ends up in a cluster, if only by itself.
 
 ## Speed
-For a million cubes on one core, distances take 0.1 s and groups take 1 to 2 s, or up to about 15 s if dense clusters only just miss each other. An average takes under a second if the poses are close together, and about 30 s if they're wholly random. A symmetry of 10,000 rotations is completed in 0.1 s, and one of 100,000 in 8 s. bench/main.stet and the scripts in test/ measure these.
+For a million cubes on one core, distances take 0.1 s and groups take 1 to 2 s, or up to about 15 s if dense clusters only just miss each other. An average takes under a second if the poses are close together, and about 30 s if they're wholly random. A symmetry of 10,000 rotations is completed in 0.1 s, and one of 100,000 in 8 s. bench/main.stet and the programs in test/large/ measure these.
 
-Own turns for a million pairs of cubes take 0.6 s, or 0.9 s for twins and 1.4 s where four turns tie, which bench/own_turns.stet measures. A gear that's within about 1e-9 radians of upside down, but not within rounding, is the slowest pair: up to about 1 ms with 1,000 teeth, and 13 s with 100,000.
+Own turns for a million pairs of cubes take 0.6 s, or 0.9 s for twins and 1.4 s where four turns tie, which test/large/own_turns.stet measures. A gear that's within about 1e-9 radians of upside down, but not within rounding, is the slowest pair: up to about 1 ms with 1,000 teeth, and 13 s with 100,000.
 
-Clustering 100,000 cubes on one core takes these times, which bench/clusters.stet measures:
+Clustering 100,000 cubes on one core takes these times, which test/large/clusters.stet measures:
 
 | Readings | Radius | Time |
 |-|-|-|
@@ -155,7 +155,7 @@ Clustering 100,000 cubes on one core takes these times, which bench/clusters.ste
 
 One grain of 400,000 cubes, with 2° of noise about each axis and a radius of 3°, takes about 11 s. That still grows faster than the grain's size, to about a minute for a million, though a million with 0.7° of noise take 5 s. A million readings in 500 clusters take about 5 s.
 
-For a gear with 1,000 teeth, clustering 100,000 readings in 500 grains takes about 6 s, since each cluster's average needs the search. Averaging 100,000 readings of one grain takes under 2 s. bench/grains.stet measures those, and the large grains of cubes.
+For a gear with 1,000 teeth, clustering 100,000 readings in 500 grains takes about 6 s, since each cluster's average needs the search. Averaging 100,000 readings of one grain takes under 2 s. test/large/grains.stet measures those, and the large grains of cubes.
 
 ## What's proved, and what's tested
 The proofs cover calls that return, and they're about the quaternion inside each `Rotation`. Making that from your numbers is only tested, and so is reading an angle, an axis or a matrix from it.
