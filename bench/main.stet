@@ -1,21 +1,12 @@
 // Times each call on a large input. The argument is the number of measurements.
 
-import math { pi, tau }
-import orientations { Limits, Quaternion, Rotation, Symmetry }
+import math { tau }
+import orientations { Limits, Rotation, Symmetry }
 import random
-import vectors { vec3 }
-
-fn any_rotation(edit rng: random.Rng) -> Rotation {
-  Rotation.from_quaternion(Quaternion {
-    w: rng.normal(),
-    x: rng.normal(),
-    y: rng.normal(),
-    z: rng.normal(),
-  })
-}
+import /test/large/inputs { any_rotation, any_vector, z_axis }
 
 fn any_near(center: Rotation, edit rng: random.Rng) -> Rotation {
-  axis = vec3(rng.normal(), rng.normal(), rng.normal())
+  axis = any_vector(edit rng)
   center.times(Rotation.from_axis_angle(axis, 0.02 * rng.normal()))
 }
 
@@ -46,9 +37,7 @@ fn main() -> u8 {
     return 2
   }
 
-  (x_axis, z_axis) = (vec3(1.0, 0.0, 0.0), vec3(0.0, 0.0, 1.0))
-  quarters = [x_axis, z_axis].map(axis => Rotation.from_axis_angle(axis, pi / 2.0))
-  time_calls("cube", Symmetry.generated_by(quarters), count)
+  time_calls("cube", inputs.cube(), count)
   time_calls("rod", Symmetry.round(z_axis, :alike), count)
 
   for size in [1000, 10_000, 100_000].filter(size => size <= count) {

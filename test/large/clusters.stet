@@ -1,10 +1,9 @@
 // Clusters 100,000 weighted measurements of cubes, in each shape that README.md gives a time for.
 // Exits with 1 if an answer is wrong or takes too long.
 
-import math { pi }
-import orientations { Clustering, Quaternion, Rotation, Symmetry }
+import orientations { Clustering, Rotation, Symmetry }
 import random
-import vectors { vec3 }
+import ./inputs { scan }
 
 const count = 100_000
 
@@ -22,20 +21,6 @@ table Case     | grains: Size | noise: F64 | radius: F64 | min_weight: F64 | few
   tied_singles | 100_000      | 0.0        | 0.0         | 0.0             | 100_000     | 100_000
 }
 
-fn measure(cube: Symmetry, case: Case, edit rng: random.Rng) -> List<Rotation> {
-  turns = cube.rotations() else panic("a cube isn't round")
-  grains = List.filled_by(case.grains, _ => {
-    parts = Quaternion { w: rng.normal(), x: rng.normal(), y: rng.normal(), z: rng.normal() }
-    Rotation.from_quaternion(parts)
-  })
-
-  List.filled_by(count, at => {
-    axis = vec3(rng.normal(), rng.normal(), rng.normal())
-    error = Rotation.from_axis_angle(axis, case.noise.to_radians() * axis.length())
-    grains[at % grains.size].times(error).times(turns[rng.below(turns.size)])
-  })
-}
-
 fn is_right(cube: Symmetry, case: Case, poses: [Rotation], found: Clustering) -> Bool {
   Clustering { clusters, strays } = found
   listed = clusters.flat_map(cluster => cluster.members) + strays
@@ -49,15 +34,13 @@ fn is_right(cube: Symmetry, case: Case, poses: [Rotation], found: Clustering) ->
 }
 
 fn main() -> u8 {
-  (x_axis, z_axis) = (vec3(1.0, 0.0, 0.0), vec3(0.0, 0.0, 1.0))
-  cube =
-    Symmetry.generated_by([x_axis, z_axis].map(axis => Rotation.from_axis_angle(axis, pi / 2.0)))
+  cube = inputs.cube()
 
   // No two weights are the same, but all of them tie.
   var rng = random.new(1)
   weights = List.filled_by(count, _ => 1.0 + 1e-10 * rng.float())
   for case in Case.all {
-    poses = measure(cube, case, edit rng)
+    poses = scan(cube, count, case.grains, case.noise, edit rng)
     start = Clock.monotonic()
     found = cube.weighted_clusters(poses, weights, case.radius.to_radians(), case.min_weight)
     time = Clock.monotonic() - start

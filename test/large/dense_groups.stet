@@ -2,23 +2,21 @@
 // would take minutes if each were compared with all of its neighbors.
 
 import math { pi }
-import orientations { Rotation, Symmetry }
+import orientations { Rotation }
 import random
-import vectors { vec3 }
+import ./inputs { any_vector, x_axis, z_axis }
 
 const count = 200_000
 
 fn main() -> u8 {
-  (x_axis, z_axis) = (vec3(1.0, 0.0, 0.0), vec3(0.0, 0.0, 1.0))
-  cube =
-    Symmetry.generated_by([x_axis, z_axis].map(axis => Rotation.from_axis_angle(axis, pi / 2.0)))
+  cube = inputs.cube()
   turns = cube.rotations() else panic("a cube isn't round")
 
   // The noisy center is where two standard representatives meet.
   centers = [Rotation.from_axis_angle(x_axis, 0.3), Rotation.from_axis_angle(z_axis, pi / 4.0)]
   var rng = random.new(1)
   measurements = List.filled_by(count, at => {
-    axis = vec3(rng.normal(), rng.normal(), rng.normal())
+    axis = any_vector(edit rng)
     error = Rotation.from_axis_angle(axis, if at % 2 == 0 { 0.0 } else { 0.02 * rng.float() })
     centers[at % 2].times(error).times(turns[rng.below(turns.size)])
   })

@@ -2,9 +2,10 @@
 // Exits with 1 if an answer has changed or takes too long.
 
 import math { pi, tau }
-import orientations { Clustering, Quaternion, Rotation, Symmetry }
+import orientations { Clustering, Rotation, Symmetry }
 import random
 import vectors { vec3 }
+import ./inputs { scan, z_axis }
 
 // The slowest case takes about 10 s.
 const time_limit = 45s
@@ -30,7 +31,6 @@ table Case   | object: Object | count: Size | grains: Size | noise: F64 | digest
 }
 
 fn symmetry_of(object: Object) -> Symmetry {
-  (x_axis, z_axis) = (vec3(1.0, 0.0, 0.0), vec3(0.0, 0.0, 1.0))
   match object {
     :lump => Symmetry.generated_by([])
     :cone => Symmetry.round(z_axis, :different)
@@ -42,24 +42,8 @@ fn symmetry_of(object: Object) -> Symmetry {
       Rotation.from_axis_angle(vec3(1.0, 2.0, 2.0), tau / F64(sides)),
       Rotation.from_axis_angle(vec3(2.0, 1.0, -2.0), pi),
     ])
-    :cube =>
-      Symmetry.generated_by([x_axis, z_axis].map(axis => Rotation.from_axis_angle(axis, pi / 2.0)))
+    :cube => inputs.cube()
   }
-}
-
-fn measure(symmetry: Symmetry, case: Case) -> List<Rotation> {
-  var rng = random.new(1)
-  turns = symmetry.rotations() else [Rotation.identity()]
-  grains = List.filled_by(case.grains, _ => {
-    parts = Quaternion { w: rng.normal(), x: rng.normal(), y: rng.normal(), z: rng.normal() }
-    Rotation.from_quaternion(parts)
-  })
-
-  List.filled_by(case.count, at => {
-    axis = vec3(rng.normal(), rng.normal(), rng.normal())
-    error = Rotation.from_axis_angle(axis, case.noise.to_radians() * axis.length())
-    grains[at % grains.size].times(error).times(turns[rng.below(turns.size)])
-  })
 }
 
 fn digest_of(found: Clustering) -> u32 {
@@ -83,7 +67,8 @@ fn answer(symmetry: Symmetry, case: Case, poses: [Rotation]) -> (u32?, F64) {
 
 fn passes(case: Case) -> Bool {
   symmetry = symmetry_of(case.object)
-  poses = measure(symmetry, case)
+  var rng = random.new(1)
+  poses = scan(symmetry, case.count, case.grains, case.noise, edit rng)
   start = Clock.monotonic()
   (digest, spread) = answer(symmetry, case, poses)
   time = Clock.monotonic() - start

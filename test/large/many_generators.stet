@@ -4,7 +4,7 @@
 import math { tau }
 import orientations { Limits, Rotation, Symmetry }
 import random
-import vectors { vec3 }
+import ./inputs { any_vector, x_axis }
 
 const size = 4000
 
@@ -17,12 +17,12 @@ data Case { is_prism: Bool, error: F64 }
 // Lists the rotations in any order, with the gear at any angle to its own axes.
 fn saved_rotations(case: Case, edit rng: random.Rng) -> List<Rotation> {
   sides = if case.is_prism { size / 2 } else { size }
-  axis = vec3(rng.normal(), rng.normal(), rng.normal())
-  flip = Rotation.from_axis_angle(axis.cross(vec3(1.0, 0.0, 0.0)), tau / 2.0)
+  axis = any_vector(edit rng)
+  flip = Rotation.from_axis_angle(axis.cross(x_axis), tau / 2.0)
   var saved = List.filled_by(size, at => {
     spin = Rotation.from_axis_angle(axis, tau * F64(at) / F64(sides))
     exact = if at < sides { spin } else { spin.times(flip) }
-    any_axis = vec3(rng.normal(), rng.normal(), rng.normal())
+    any_axis = any_vector(edit rng)
     exact.times(Rotation.from_axis_angle(any_axis, case.error * rng.float()))
   })
 

@@ -1,10 +1,10 @@
 // Groups two dense clusters that are just too far apart to join, in many shapes. It would take
 // minutes if every member of one cluster were compared with the whole of the other.
 
-import math { pi }
 import orientations { Rotation, Symmetry }
 import random
 import vectors { vec3 }
+import ./inputs { any_vector, x_axis, z_axis }
 
 const count = 200_000
 const apart = F64(5).to_radians()
@@ -23,12 +23,12 @@ data Case { outer: Outer, margin: F64, blur: F64 }
 fn measure(symmetry: Symmetry, case: Case, edit rng: random.Rng) -> List<Rotation> {
   turns = symmetry.rotations() else [Rotation.identity()]
   List.filled_by(count, at => {
-    any_axis = vec3(rng.normal(), rng.normal(), rng.normal())
+    any_axis = any_vector(edit rng)
     pose = if at % 2 == 0 {
       Rotation.from_axis_angle(any_axis, case.blur * case.margin * rng.float())
     } else {
       axis = match case.outer {
-        :heap => vec3(1.0, 0.0, 0.0)
+        :heap => x_axis
         :ring => vec3(any_axis.x, any_axis.y, 0.0)
         :shell => any_axis
       }
@@ -52,9 +52,7 @@ fn is_told_apart(symmetry: Symmetry, case: Case, edit rng: random.Rng) -> Bool {
 }
 
 fn main() -> u8 {
-  (x_axis, z_axis) = (vec3(1.0, 0.0, 0.0), vec3(0.0, 0.0, 1.0))
-  cube =
-    Symmetry.generated_by([x_axis, z_axis].map(axis => Rotation.from_axis_angle(axis, pi / 2.0)))
+  cube = inputs.cube()
   rod = Symmetry.round(z_axis, :alike)
 
   // A rod's poses only have two dimensions, so its shell is a ring.

@@ -2,9 +2,10 @@
 // with 1 if an answer is wrong or takes too long.
 
 import math { pi, tau }
-import orientations { Limits, Quaternion, Rotation, Symmetry, Vector }
+import orientations { Limits, Rotation, Symmetry, Vector }
 import random
 import vectors { vec3 }
+import ./inputs { any_rotation, x_axis, z_axis }
 
 // The slowest case takes under 2 s.
 const time_limit = 15s
@@ -16,8 +17,7 @@ fn is_found(name: Str, symmetry: Symmetry, count: Size, axis: Vector, angle: F64
   boundary = Rotation.from_axis_angle(axis, angle)
   var rng = random.new(1)
   pairs = List.filled_by(count, _ => {
-    parts = Quaternion { w: rng.normal(), x: rng.normal(), y: rng.normal(), z: rng.normal() }
-    pose = Rotation.from_quaternion(parts)
+    pose = any_rotation(edit rng)
     (first, second) = (turns[rng.below(turns.size)], turns[rng.below(turns.size)])
     (pose.times(first), pose.times(boundary).times(second))
   })
@@ -36,9 +36,7 @@ fn is_found(name: Str, symmetry: Symmetry, count: Size, axis: Vector, angle: F64
 }
 
 fn main() -> u8 {
-  (x_axis, z_axis) = (vec3(1.0, 0.0, 0.0), vec3(0.0, 0.0, 1.0))
-  cube =
-    Symmetry.generated_by([x_axis, z_axis].map(axis => Rotation.from_axis_angle(axis, pi / 2.0)))
+  cube = inputs.cube()
 
   // Four least turns tie when two cubes are as far apart as they can be.
   corner = vec3(1.0, 1.0, F64(2).sqrt() - 1.0)
