@@ -30,7 +30,7 @@ test "a gear's least turns are those that trying each rotation finds" (is_prism:
   expect expect_same_turns(turns, from, poses) >= lanes / 2
 }
 
-test "so are any that it gives at a tie, or next to one" {
+test "any least turn that a gear gives at or next to a tie is the one that trying each finds" {
   var rng = random.new(1)
   (sides, tilt) = (each(25, 36, 1000), each(Rotation.identity(), rotation.uniform(edit rng)))
   turns = turns_of(sides, each(false, true), tilt)

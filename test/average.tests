@@ -14,7 +14,7 @@ fn plain_spread(symmetry: Symmetry, center: Rotation, measurements: [Rotation]) 
   (total / F64(measurements.size)).sqrt()
 }
 
-test "nothing has no average" {
+test "an empty list has no average" {
   expect sample_of(each(all_shapes())).symmetry.average([]) is none
 }
 
@@ -100,12 +100,12 @@ test "equivalents in another order have the same average" {
   )
 }
 
-test "so do many that are scattered evenly" {
+test "many scattered poses have the same average as their equivalents in another order" {
   var rng = random.new(5)
   expect_same_average(:solid(:cube), List.filled_by(300, _ => any_rotation(edit rng)), edit rng)
 }
 
-test "so do two with several averages that are equally good" {
+test "of two poses' equally good averages, the same is chosen for equivalents in any order" {
   var rng = random.new(6)
   opposite = turn(x_axis, each(45.0, 90.0, 180.0))
   expect_same_average(each(all_shapes()), [Rotation.identity(), opposite], edit rng)

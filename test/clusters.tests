@@ -58,7 +58,7 @@ test "a reading that weighs nothing can be a member, but not a center" {
   expect_clusters(of_weighted_cubes([0.0, 1.0], [0.0, -0.0], 5.0, 0.0), [], [0, 1])
 }
 
-test "a rod's ends are alike, and a cone's aren't" {
+test "a rod's two ends share a cluster, and a cone's don't" {
   (poses, radius) = ([1.0, 179.0, 90.0].map(angle => turn(x_axis, angle)), F64(3).to_radians())
   rods = sample_of(:rod).symmetry.clusters(poses, radius, 2.0)
   expect_clusters(rods, [(0, [0, 1], 2.0, 0.0, 1.0)], [2])
@@ -138,7 +138,7 @@ test "weights whose total only just fits give a finite cluster" {
   expect_clusters(found, [(0, [0, 1, 2, 3], F64.max_value(), 0.0, 0.0)], [])
 }
 
-test "a radius of a half turn or more takes everything, and counts it once" {
+test "a radius of a half turn or more clusters everything, and counts it once" {
   symmetry = sample_of(each(all_shapes())).symmetry
   poses = [0.0, 180.0, 50.0].map(angle => turn(x_axis, angle))
   radius = each(pi, 7.0, F64.infinity())
@@ -146,7 +146,7 @@ test "a radius of a half turn or more takes everything, and counts it once" {
   expect symmetry.clusters(poses, radius, 3.5).strays == [0, 1, 2]
 }
 
-test "bad weights are refused" {
+test "weighted clusters refuse bad weights" {
   degrees = [1.0, 89.0]
   expect of_weighted_cubes(degrees, [1.0, -1.0], 5.0, 1.0) fails :negative(1)
   expect of_weighted_cubes(
@@ -160,4 +160,6 @@ test "bad weights are refused" {
   expect of_weighted_cubes([], [1.0], 5.0, 1.0) fails :wrong_count
 }
 
-test "a minimum can't be negative or NaN" { expect MinWeight.of(each(-1.0, F64.nan())) is none }
+test "a minimum weight can't be negative or NaN" {
+  expect MinWeight.of(each(-1.0, F64.nan())) is none
+}

@@ -31,7 +31,7 @@ fn degrees_apart(solid: Solid, a: Rotation, b: Rotation) -> F64 {
   sample_of(:solid(solid)).symmetry.distance(a, b).to_degrees().round_to(9)
 }
 
-test "distances that are known" {
+test "cubes, prisms and lumps have their known distances" {
   upright = Rotation.identity()
   expect degrees_apart(:cube, upright, turn(z_axis, 90.0)) == 0.0
   expect degrees_apart(:cube, turn(x_axis, 2.0), turn(x_axis, 89.0)) == 3.0

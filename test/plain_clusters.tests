@@ -1,5 +1,5 @@
-// Compares clusters with a plain version of the ticket's steps, and checks the rules that must
-// hold.
+// Compares clusters with a plain version of the steps in README.md, under "Weights and clusters",
+// and checks the rules that must hold.
 
 import orientations { Clustering, Rotation, Symmetry }
 import random
@@ -65,7 +65,7 @@ fn clusters_of(symmetry: Symmetry, scan: Scan) -> Clustering {
   symmetry.weighted_clusters(scan.poses, scan.weights, scan.radius, scan.min_weight)
 }
 
-test "clusters match the plain steps" (shape: Shape, seed: u32) {
+test "clusters match the plain version, which measures every pair" (shape: Shape, seed: u32) {
   var rng = random.new(seed)
   sample =
     sample_of(shape, if rng.below(2) == 0 { any_rotation(edit rng) } else { Rotation.identity() })
@@ -73,14 +73,14 @@ test "clusters match the plain steps" (shape: Shape, seed: u32) {
   expect outline_of(clusters_of(sample.symmetry, scan)) == plain_clusters(sample.symmetry, scan)
 }
 
-test "so do those of scans that fill several levels of the trees" {
+test "clusters match the plain version for scans that fill several levels of the trees" {
   var rng = random.new(each(0..8))
   sample = sample_of(each(Shape.solid(:cube), Shape.solid(:lump), Shape.rod, Shape.cone))
   scan = any_scan(sample, 600, edit rng)
   expect outline_of(clusters_of(sample.symmetry, scan)) == plain_clusters(sample.symmetry, scan)
 }
 
-test "so do those of one grain that's dense enough to be weighed in patches" {
+test "clusters match the plain version for a grain that's dense enough to be weighed in patches" {
   var rng = random.new(each(0..4))
   sample = sample_of(each(Shape.solid(:cube), Shape.solid(:gear), Shape.rod, Shape.cone))
 
@@ -92,7 +92,7 @@ test "so do those of one grain that's dense enough to be weighed in patches" {
   expect outline_of(clusters_of(sample.symmetry, scan)) == plain_clusters(sample.symmetry, scan)
 }
 
-test "so do those of a fine gear, even if it's upside down" {
+test "clusters match the plain version for a fine gear, even if it's upside down" {
   var rng = random.new(each(0..12))
   symmetry = Symmetry.generated_by([turn(z_axis, 360.0 / 200.0)])
   sample = Sample { symmetry, turns: symmetry.rotations() else panic("generators give a list") }

@@ -28,7 +28,7 @@ fn expect_rounding_is_undone(exact: [Rotation], size: Int, edit rng: random.Rng)
   }
 }
 
-test "six-place quaternions that were once refused" {
+test "six-place quaternions give a 20-sided pyramid and a tilted six-sided prism" {
   expect_exact_symmetry([quaternion(0.987688, 0.0, 0.0, 0.156434)], 20)
 
   spin = quaternion(0.866025, -0.206612, 0.33881, 0.304171)
@@ -52,7 +52,11 @@ test "each solid's generators may be rounded" (seed: u32) {
   }
 }
 
-test "so may any others of its rotations" (solid: Solid, picks: Picks, seed: u32) {
+test "any of a solid's rotations may be rounded and used as generators" (
+  solid: Solid,
+  picks: Picks,
+  seed: u32,
+) {
   var rng = random.new(seed)
   whole = sample_of(:solid(solid)).turns
   exact = picks.map(pick => whole[Int(pick) % whole.size])

@@ -93,7 +93,9 @@ test "rounded generators give the exact ones' axis" (rounding: Rounding, seed: u
   }
 }
 
-test "so do they for a table's axes, which tie in more ways, at any small angle" (seed: u32) {
+test "rounded generators give the exact ones' axis about edges and diagonals, at any small angle" (
+  seed: u32,
+) {
   var rng = random.new(seed)
   both = any_versions(Rotation.identity(), :quaternion, edit rng)
   for _ in 0..10 {

@@ -66,7 +66,10 @@ fn poses_at_the_limit(shape: Shape, sample: Sample, edit rng: random.Rng) -> Lis
   poses
 }
 
-test "just inside the limit, no search finds a better average" (shape: Shape, seed: u32) {
+test "for poses just within a sixth of the smallest turn, no search finds a better average" (
+  shape: Shape,
+  seed: u32,
+) {
   set_time_limit(120s)
   var rng = random.new(seed)
   sample = sample_of(shape)
@@ -86,7 +89,7 @@ test "just inside the limit, no search finds a better average" (shape: Shape, se
   }
 }
 
-test "just inside the limit, turns about one axis average like numbers" {
+test "turns about one axis, just within a sixth of the smallest turn, average like numbers" {
   shape = each(all_shapes())
   (sample, axis) = (sample_of(shape), if shape is :solid(_) { z_axis } else { x_axis })
   edge = limit_degrees(shape) * (1.0 - 1e-9)
@@ -102,7 +105,7 @@ test "just inside the limit, turns about one axis average like numbers" {
   expect (average.spread - variance.sqrt().to_radians()).abs() < 1e-12
 }
 
-test "further out, the first pose can be a false center, and isn't taken for the average" {
+test "a first pose that's a false center between two heaps isn't taken for the average" {
   // Two equal heaps pull the first pose both ways, so a descent from it stays there. Past a quarter
   // of the smallest turn, the heaps are nearer to each other around the back.
   (shape, axis, period) = each(

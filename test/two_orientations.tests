@@ -21,7 +21,7 @@ test "two gears or cones that are far apart average to their midpoint" {
   expect_about_x(sample_of(:cone).symmetry.average([upright, turn(x_axis, 179.9)]), 89.95, 89.95)
 }
 
-test "weights and copies move it by their share" {
+test "weights and copies move the average of two orientations by their share" {
   (upright, over) = (Rotation.identity(), turn(x_axis, 155.0))
   copies = [10.0, 130.0, 250.0].map(degrees => over.times(turn(z_axis, degrees)))
   found = each(

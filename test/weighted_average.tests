@@ -41,7 +41,7 @@ test "with no weight above 0 there's no average" {
   expect symmetry.weighted_average([], []) is none
 }
 
-test "bad weights are refused" {
+test "a weighted average refuses bad weights" {
   cube = sample_of(:solid(:cube)).symmetry
   poses = [turn(z_axis, 1.0), turn(z_axis, 89.0)]
   expect cube.weighted_average(poses, [1.0, each(-1.0, -5e-324)]) fails :negative(1)
@@ -118,7 +118,7 @@ test "two heavy poses decide among hundreds of light ones" {
   expect cube.distance(average_of(cube, poses, weights).orientation, turn(z_axis, 45.0)) < 1e-9
 }
 
-test "poses that weigh nothing change nothing" {
+test "poses that weigh nothing don't change an average" {
   var rng = random.new(3)
   sample = sample_of(each(Shape.solid(:cube), Shape.cone))
   poses = poses_near(sample, each(3, 200), each(1.0, 180.0), edit rng)
