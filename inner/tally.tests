@@ -1,10 +1,6 @@
 import random
 import vectors { vec4 }
-
-// Coordinates come from a few values, so that there are ties and repeated points.
-fn any_point(edit rng: random.Rng) -> Point {
-  vec4(0.0, 0.0, 0.0, 0.0).map(_ => F64(rng.between(-2, 2)) / 4.0)
-}
+import ./entries { any_point }
 
 test "a tally weighs the same points as a list that's searched in full" (seed: u32, size: u8) {
   var rng = random.new(seed)

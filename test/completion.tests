@@ -1,17 +1,10 @@
 import math { pi }
-import orientations { DoesNotClose, Limits, MaxSize, Rotation, Symmetry, Tolerance, Vector }
+import orientations { DoesNotClose, Limits, MaxSize, Rotation, Tolerance, Vector }
 import random
 import vectors { vec3 }
+import ./symmetries/helpers { complete, expect_exact_symmetry, expect_lists_products, times_listed }
 import ./samples {
-  Solid, any_rotation, generators_of, refusal_of, tilted, turn, x_axis, y_axis, z_axis,
-}
-
-fn complete(generators: [Rotation], limits: Limits = Limits {}) -> List<Rotation> {
-  Symmetry.generated_by(generators, limits).rotations() else panic("generators give a list")
-}
-
-fn times_listed(rotations: [Rotation], wanted: Rotation, tolerance: F64 = 1e-13) -> Int {
-  rotations.count(listed => listed.angle_to(wanted) <= tolerance)
+  Solid, any_rotation, generators_of, refusal_of, rounded, tilted, turn, x_axis, y_axis, z_axis,
 }
 
 fn row_of(vector: Vector) -> [F64; 3] { [vector.x, vector.y, vector.z] }
@@ -52,37 +45,19 @@ test "any of a solid's rotations generate a part of it" (solid: Solid, picks: [u
   expect generators.all(generator => times_listed(rotations, generator) == 1)
 }
 
-fn to_six_places(rotation: Rotation) -> Rotation {
-  var rows = rotation.matrix()
-  for edit row in rows {
-    for edit element in row { element = element.round_to(6) }
-  }
-
-  Rotation.from_matrix(rows)
-}
-
-fn expect_exact_symmetry(generators: [Rotation], size: Int, limits: Limits = Limits {}) {
-  rotations = complete(generators, limits)
-  expect rotations.size == size
-  for generator in generators {
-    expect times_listed(rotations, generator, limits.tolerance) == 1
-  }
-
-  for a in rotations {
-    for b in rotations.last_items(2) { expect times_listed(rotations, a.times(b)) == 1 }
-  }
-}
-
 test "generators with six decimal places give an exact symmetry" (solid: Solid, seed: u32) {
   var rng = random.new(seed)
-  generators = tilted(generators_of(solid), any_rotation(edit rng))
-  expect_exact_symmetry(generators.map(generator => to_six_places(generator)), solid.size)
+  exact = tilted(generators_of(solid), any_rotation(edit rng))
+  generators = exact.map(generator => rounded(generator, :matrix, edit rng))
+  expect_exact_symmetry(generators, solid.size)
+  expect_lists_products(complete(generators))
 }
 
 test "rougher generators need a wider tolerance" {
   generators = [turn(z_axis, 90.01), turn(vec3(1.0, 0.0, 0.0002), 89.99)]
   expect complete(generators) fails DoesNotClose { .. }
   expect_exact_symmetry(generators, 24, Limits { tolerance: 0.01 })
+  expect_lists_products(complete(generators, Limits { tolerance: 0.01 }))
 }
 
 test "exact generators close at the narrowest tolerance" (solid: Solid, seed: u32) {
@@ -107,7 +82,9 @@ test "the narrowest tolerance still accepts a fine gear's exact step" {
 test "two half turns with close axes make a fine gear" {
   step = pi / 500.0
   flips = [turn(x_axis, 180.0), turn(vec3(step.cos(), step.sin(), 0.0), 180.0)]
-  expect_exact_symmetry(tilted(flips, turn(vec3(1.0, 2.0, 3.0), 40.0)), 1000)
+  generators = tilted(flips, turn(vec3(1.0, 2.0, 3.0), 40.0))
+  expect_exact_symmetry(generators, 1000)
+  expect_lists_products(complete(generators))
 }
 
 test "products that only seem to close, at a wide tolerance, are refused" {

@@ -3,7 +3,7 @@
 
 import orientations { Clustering, Rotation, Symmetry }
 import random
-import ./samples { Sample, Shape, any_rotation, sample_of, turn, x_axis, z_axis }
+import ./samples { Sample, Shape, any_rotation, sample_from, sample_of, turn, x_axis, z_axis }
 
 data Scan { poses: List<Rotation>, weights: List<F64>, radius: F64, min_weight: F64 }
 
@@ -94,10 +94,9 @@ test "clusters match the plain version for a grain that's dense enough to be wei
 
 test "clusters match the plain version for a fine gear, even if it's upside down" {
   var rng = random.new(each(0..12))
-  symmetry = Symmetry.generated_by([turn(z_axis, 360.0 / 200.0)])
-  sample = Sample { symmetry, turns: symmetry.rotations() else panic("generators give a list") }
+  sample = sample_from([turn(z_axis, 360.0 / 200.0)])
   scan = any_scan(sample, 60, edit rng)
-  expect outline_of(clusters_of(symmetry, scan)) == plain_clusters(symmetry, scan)
+  expect outline_of(clusters_of(sample.symmetry, scan)) == plain_clusters(sample.symmetry, scan)
 }
 
 test "no reading is lost, is far from its center, or is left out of a heavy enough cluster" (

@@ -6,8 +6,8 @@ import orientations { OwnTurn, Rotation, Symmetry, Vector }
 import random
 import vectors { vec3 }
 import ./samples {
-  Sample, Shape, Solid, all_shapes, any_rotation, any_vector, generators_of, rounded, sample_of,
-  turn, x_axis, y_axis, z_axis,
+  Sample, Shape, Solid, all_shapes, any_rotation, any_vector, generators_of, rounded, sample_from,
+  sample_of, turn, x_axis, y_axis, z_axis,
 }
 
 fn plain_own_turn(sample: Sample, from: Rotation, to: Rotation) -> OwnTurn {
@@ -117,8 +117,7 @@ test "an own turn's rules hold at ties" {
 test "an own turn's rules hold at ties that rounded generators have tilted" {
   var rng = random.new(1)
   generators = generators_of(each(Solid.all)).map(exact => rounded(exact, :worst, edit rng))
-  symmetry = Symmetry.generated_by(generators)
-  sample = Sample { symmetry, turns: symmetry.rotations() else panic("generators give a list") }
+  sample = sample_from(generators)
   for tied in tied_turns() {
     from = any_rotation(edit rng)
     expect_rules_hold(sample, from, from.times(tied), edit rng)

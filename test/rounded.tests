@@ -4,22 +4,13 @@ import math { tau }
 import orientations { DoesNotClose, Limits, Rotation, Symmetry }
 import random
 import vectors { vec3 }
+import ./symmetries/helpers { expect_exact_symmetry, size_of }
 import ./samples {
   Rounding, Solid, any_rotation, any_vector, generators_of, quaternion, rounded, sample_of, tilted,
   turn, x_axis, y_axis, z_axis,
 }
 
 type Picks = List<u8> where it.size <= 8
-
-fn expect_exact_symmetry(generators: [Rotation], size: Int) {
-  symmetry = Symmetry.generated_by(generators)
-  rotations = symmetry.rotations() else panic("generators give a list")
-  expect rotations.size == size
-  expect generators.all(generator => symmetry.distance(Rotation.identity(), generator) <= 1e-5)
-  for a in rotations.last_items(60) {
-    expect symmetry.distance(Rotation.identity(), a.times(rotations[size / 2])) < 1e-13
-  }
-}
 
 fn expect_rounding_is_undone(exact: [Rotation], size: Int, edit rng: random.Rng) {
   for rounding in Rounding.all {
@@ -163,8 +154,7 @@ fn rough_size(exact: [Rotation], error: F64, limits: Limits, edit rng: random.Rn
     generator.times(Rotation.from_axis_angle(axis, error * (2.0 * rng.float() - 1.0)))
   })
 
-  symmetry = Symmetry.generated_by(rough, limits) catch _ { return none }
-  symmetry.rotations()?.size
+  size_of(rough, limits)
 }
 
 // Each of the ways that README.md gives to generate a gear by one step, with the size that it has.

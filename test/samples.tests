@@ -89,6 +89,11 @@ pub fn tilted(generators: [Rotation], tilt: Rotation) -> List<Rotation> {
 // A symmetry to test, with some of the turns that leave its object looking the same.
 pub data Sample { symmetry: Symmetry, turns: List<Rotation> }
 
+pub fn sample_from(generators: [Rotation]) -> Sample {
+  symmetry = Symmetry.generated_by(generators)
+  Sample { symmetry, turns: symmetry.rotations() else panic("generators give a list") }
+}
+
 pub type Shape = solid(Solid) | cone | rod
 
 pub fn all_shapes() -> List<Shape> { Solid.all.map(solid => Shape.solid(solid)) + [:cone, :rod] }
@@ -101,10 +106,7 @@ pub fn sample_of(shape: Shape, tilt: Rotation = Rotation.identity()) -> Sample {
   match shape {
     :cone => Sample { symmetry: Symmetry.round(axis, :different), turns: tilted(spins, tilt) }
     :rod => Sample { symmetry: Symmetry.round(axis, :alike), turns: tilted(spins + flips, tilt) }
-    :solid(solid) => {
-      symmetry = Symmetry.generated_by(tilted(generators_of(solid), tilt))
-      Sample { symmetry, turns: symmetry.rotations() else panic("generators give a list") }
-    }
+    :solid(solid) => sample_from(tilted(generators_of(solid), tilt))
   }
 }
 

@@ -3,8 +3,8 @@
 import orientations { Average, Rotation, Symmetry }
 import random
 import ./samples {
-  Sample, all_shapes, any_rotation, any_vector, is_same, sample_of, tilted, turn, x_axis, y_axis,
-  z_axis,
+  Sample, all_shapes, any_rotation, any_vector, is_same, sample_from, sample_of, tilted, turn,
+  x_axis, y_axis, z_axis,
 }
 
 fn gear() -> Symmetry { Symmetry.generated_by([turn(z_axis, 10.0)]) }
@@ -38,8 +38,7 @@ fn any_sample(tilt: Rotation, edit rng: random.Rng) -> Sample {
   shapes = all_shapes()
   if rng.below(2) == 0 { return sample_of(shapes[rng.below(shapes.size)], tilt) }
   generators = [turn(z_axis, 360.0 / F64(rng.between(2, 200))), turn(x_axis, 180.0)]
-  symmetry = Symmetry.generated_by(tilted(generators.first_items(rng.between(1, 2)), tilt))
-  Sample { symmetry, turns: symmetry.rotations() else panic("generators give a list") }
+  sample_from(tilted(generators.first_items(rng.between(1, 2)), tilt))
 }
 
 // Copies of `a` and `b`, in any order and as any equivalents. `share` is b's share of the weight.

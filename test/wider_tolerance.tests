@@ -1,15 +1,10 @@
 // What README.md promises about generators when the tolerance is raised.
 
-import orientations { Limits, Rotation, Symmetry }
+import orientations { Limits, Rotation }
 import random
+import ./symmetries/helpers { size_of }
 import ./samples {
   Rounding, Solid, any_rotation, generators_of, quaternion, rounded, tilted, turn, x_axis, z_axis,
-}
-
-// Returns none if the generators are refused.
-fn size_of(generators: [Rotation], limits: Limits = Limits {}) -> Int? {
-  symmetry = Symmetry.generated_by(generators, limits) catch _ { return none }
-  symmetry.rotations()?.size
 }
 
 test "5/72 of a turn is accepted at a wider tolerance, if there's room for it" {
