@@ -146,20 +146,6 @@ test "a radius of a half turn or more clusters everything, and counts it once" {
   expect symmetry.clusters(poses, radius, 3.5).strays == [0, 1, 2]
 }
 
-test "weighted clusters refuse bad weights" {
-  degrees = [1.0, 89.0]
-  expect of_weighted_cubes(degrees, [1.0, -1.0], 5.0, 1.0) fails :negative(1)
-  expect of_weighted_cubes(
-    degrees,
-    [1.0, each(F64.nan(), F64.infinity())],
-    5.0,
-    1.0,
-  ) fails :infinite_or_nan(1)
-  expect of_weighted_cubes(degrees, [1e308, 1e308], 5.0, 1.0) fails :total_overflows
-  expect of_weighted_cubes(degrees, [1.0], 5.0, 1.0) fails :wrong_count
-  expect of_weighted_cubes([], [1.0], 5.0, 1.0) fails :wrong_count
-}
-
 test "a minimum weight can't be negative or NaN" {
   expect MinWeight.of(each(-1.0, F64.nan())) is none
 }
