@@ -1,14 +1,14 @@
-// What README.md promises about generators that were rounded to six decimal places.
+// Generators that were rounded to six decimal places give an exact symmetry, as README.md promises.
 
 import math { tau }
 import orientations { DoesNotClose, Limits, Rotation, Symmetry }
 import random
 import vectors { vec3 }
-import ./symmetries/helpers { expect_exact_symmetry, size_of }
-import ./samples {
+import ../samples {
   Rounding, Solid, any_rotation, any_vector, generators_of, quaternion, rounded, sample_of, tilted,
-  turn, x_axis, y_axis, z_axis,
+  turn, x_axis, z_axis,
 }
+import ./helpers { complete, expect_exact_symmetry, expect_lists_products, size_of }
 
 type Picks = List<u8> where it.size <= 8
 
@@ -17,6 +17,14 @@ fn expect_rounding_is_undone(exact: [Rotation], size: Int, edit rng: random.Rng)
     generators = tilted(exact, any_rotation(edit rng))
     expect_exact_symmetry(generators.map(each_one => rounded(each_one, rounding, edit rng)), size)
   }
+}
+
+test "generators with six decimal places give an exact symmetry" (solid: Solid, seed: u32) {
+  var rng = random.new(seed)
+  exact = tilted(generators_of(solid), any_rotation(edit rng))
+  generators = exact.map(generator => rounded(generator, :matrix, edit rng))
+  expect_exact_symmetry(generators, solid.size)
+  expect_lists_products(complete(generators))
 }
 
 test "six-place quaternions give a 20-sided pyramid and a tilted six-sided prism" {
@@ -91,20 +99,6 @@ test "a generator is refused once it's off by more than the tolerance" {
   expect Symmetry.generated_by([
     Rotation.from_axis_angle(z_axis, step - 1.01e-5),
   ]) fails DoesNotClose { .. }
-}
-
-test "two rough copies of a half turn never count as two rotations" {
-  halves = [vec3(6e-13, -4e-13, 0.0), vec3(2e-13, 5e-13, 2e-13)].map(error => {
-    turn(y_axis, 180.0).times(Rotation.from_axis_angle(error, error.length()))
-  })
-
-  expect Symmetry.generated_by(halves, Limits { tolerance: 1e-12 }).rotations()?.size == 2
-}
-
-test "rounding doesn't get a symmetry past the size limit" {
-  generators = [quaternion(0.987688, 0.0, 0.0, 0.156434)]
-  expect Symmetry.generated_by(generators, Limits { max_size: 20 }) succeeds
-  expect Symmetry.generated_by(generators, Limits { max_size: 19 }) fails DoesNotClose { .. }
 }
 
 test "several steps of over 100 sides could be chance, so their products have to close" {

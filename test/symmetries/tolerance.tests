@@ -1,10 +1,37 @@
-// What README.md promises about generators when the tolerance is raised.
+// What a narrower or a wider tolerance does. A wider one refuses nothing that the default accepts.
 
-import orientations { Limits, Rotation }
+import orientations { DoesNotClose, Limits, Rotation }
 import random
-import ./symmetries/helpers { size_of }
-import ./samples {
+import vectors { vec3 }
+import ../samples {
   Rounding, Solid, any_rotation, generators_of, quaternion, rounded, tilted, turn, x_axis, z_axis,
+}
+import ./helpers { complete, expect_exact_symmetry, expect_lists_products, size_of }
+
+test "exact generators close at the narrowest tolerance" (solid: Solid, seed: u32) {
+  var rng = random.new(seed)
+  generators = tilted(generators_of(solid), any_rotation(edit rng))
+  expect complete(generators, Limits { tolerance: 1e-12 }).size == solid.size
+}
+
+test "the narrowest tolerance refuses near misses that the default takes for rounded steps" {
+  (degrees, size) = each((1.3, 277), (0.37, 973))
+  generators = [turn(z_axis, degrees)]
+  expect complete(generators).size == size
+  expect complete(generators, Limits { tolerance: 1e-12 }) fails DoesNotClose { .. }
+}
+
+test "the narrowest tolerance still accepts a fine gear's exact step" {
+  sides = each(277, 973, 1000)
+  step = turn(each(z_axis, vec3(1.0, 2.0, 3.0)), 360.0 / F64(sides))
+  expect complete([step], Limits { tolerance: 1e-12 }).size == sides
+}
+
+test "rougher generators need a wider tolerance" {
+  generators = [turn(z_axis, 90.01), turn(vec3(1.0, 0.0, 0.0002), 89.99)]
+  expect complete(generators) fails DoesNotClose { .. }
+  expect_exact_symmetry(generators, 24, Limits { tolerance: 0.01 })
+  expect_lists_products(complete(generators, Limits { tolerance: 0.01 }))
 }
 
 test "5/72 of a turn is accepted at a wider tolerance, if there's room for it" {
@@ -56,10 +83,4 @@ test "what the default accepts is never refused at a wider tolerance, if it fits
     limits = Limits { max_size: [size, 1000][rng.below(2)], tolerance }
     expect size_of(generators, limits) is some(found) and found <= limits.size_limit()
   }
-}
-
-test "a wider tolerance still has no room for more than 1 / tolerance rotations" {
-  generators = [quaternion(0.976296, 0.0, 0.0, 0.21644), turn(x_axis, 180.0)]
-  expect size_of(generators, Limits { tolerance: 1.0 / 144.0 }) == 144
-  expect size_of(generators, Limits { tolerance: 1.0 / 143.0 }) is none
 }

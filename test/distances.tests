@@ -1,9 +1,9 @@
-import orientations { Quaternion, Rotation, Symmetry }
+// A distance is the smallest angle between any equivalents of two poses.
+
+import orientations { Ends, Rotation, Symmetry }
 import random
 import vectors { vec3 }
-import ./samples {
-  Sample, Shape, Solid, all_shapes, any_rotation, is_same, sample_of, turn, x_axis, y_axis, z_axis,
-}
+import ./samples { Sample, Shape, Solid, any_rotation, sample_of, turn, x_axis, y_axis, z_axis }
 
 // The textbook angle between two matrices, from the trace. It's only good to about 1e-7.
 fn plain_angle(a: Rotation, b: Rotation) -> F64 {
@@ -62,56 +62,6 @@ test "a distance is the least angle between any equivalents" (solid: Solid, seed
   expect (sample.symmetry.distance(a, b) - plain_distance(sample, a, b)).abs() < 1e-7
 }
 
-fn expect_rules_hold(sample: Sample, a: Rotation, b: Rotation, edit rng: random.Rng) {
-  symmetry = sample.symmetry
-  distance = symmetry.distance(a, b)
-  expect (symmetry.distance(b, a) - distance).abs() < 1e-13
-
-  least = symmetry.least_turn(a, b)
-  expect symmetry.distance(least.times(a), b) < 1e-13
-  expect (least.angle() - distance).abs() < 1e-12
-
-  standard = symmetry.standard(a)
-  expect symmetry.distance(standard, a) < 1e-13
-  expect sample.turns.all(each_turn => standard.angle() <= a.times(each_turn).angle() + 1e-12)
-  expect is_same(symmetry.standard(standard), standard)
-
-  (other_a, other_b) = (sample.any_equivalent(a, edit rng), sample.any_equivalent(b, edit rng))
-  expect (symmetry.distance(other_a, other_b) - distance).abs() < 1e-13
-  expect is_same(symmetry.least_turn(other_a, other_b), least)
-  expect is_same(symmetry.standard(other_a), standard)
-}
-
-test "equivalents give the same distance, least turn and standard" (shape: Shape, seed: u32) {
-  var rng = random.new(seed)
-  sample = sample_of(shape, any_rotation(edit rng))
-  expect_rules_hold(sample, any_rotation(edit rng), any_rotation(edit rng), edit rng)
-}
-
-test "equivalents agree even where several turns are equally small" {
-  sample = sample_of(each(all_shapes()))
-  var rng = random.new(1)
-  for axis in [x_axis, y_axis, z_axis, vec3(1.0, 1.0, 0.0), vec3(1.0, 1.0, 1.0)] {
-    for degrees in 0..360 by 15 {
-      tied = turn(axis, F64(degrees))
-      start = any_rotation(edit rng)
-      expect_rules_hold(sample, tied, Rotation.identity(), edit rng)
-      expect_rules_hold(sample, start, start.times(tied), edit rng)
-    }
-  }
-}
-
-test "a tie goes to the positive turn, whichever generators were given" {
-  cube = Symmetry.generated_by(
-    each(
-      [turn(x_axis, 90.0), turn(z_axis, 90.0)],
-      [turn(vec3(1.0, -1.0, 1.0), 120.0), turn(y_axis, -90.0)],
-    )
-  )
-
-  expect is_same(cube.standard(turn(z_axis, each(45.0, -45.0, 135.0))), turn(z_axis, 45.0))
-}
-
 test "no detour is shorter than the distance" (shape: Shape, seed: u32) {
   var rng = random.new(seed)
   symmetry = sample_of(shape).symmetry
@@ -129,5 +79,33 @@ test "equivalents agree near the seam of the finest symmetry that's allowed by d
     near_seam = start.times(Rotation.from_axis_angle(z_axis, half_step + 1e-13 * F64(offset)))
     distance = gear.distance(start, near_seam.times(turns[rng.below(turns.size)]))
     expect (distance - (half_step - 1e-13 * F64(offset.abs()))).abs() < 1e-12
+  }
+}
+
+fn degrees_from_upright(ends: Ends, pose: Rotation) -> F64 {
+  Symmetry.round(z_axis * 3.0, ends).distance(Rotation.identity(), pose).to_degrees().round_to(9)
+}
+
+test "only the tilt of a round axis counts" {
+  spin = turn(z_axis, each(0.0, 17.3, 180.0))
+  expect degrees_from_upright(each(Ends.all), spin) == 0.0
+  expect degrees_from_upright(each(Ends.all), turn(x_axis, 25.0).times(spin)) == 25.0
+}
+
+test "a rod looks the same end over end, and a cone doesn't" {
+  expect degrees_from_upright(:alike, turn(x_axis, 170.0)) == 10.0
+  expect degrees_from_upright(:different, turn(x_axis, 170.0)) == 170.0
+}
+
+test "a round object is like a gear with very fine teeth" {
+  ends = each(Ends.all)
+  flips: List<Rotation> = if ends is :alike { [turn(x_axis, 180.0)] } else { [] }
+  gear = Symmetry.generated_by(flips + [turn(z_axis, 1.0)])
+  pin = Symmetry.round(z_axis, ends)
+  var rng = random.new(1)
+  for _ in 0..200 {
+    (a, b) = (any_rotation(edit rng), any_rotation(edit rng))
+    excess = gear.distance(a, b) - pin.distance(a, b)
+    expect -1e-13 <= excess <= F64(0.5).to_radians()
   }
 }

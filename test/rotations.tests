@@ -1,3 +1,5 @@
+// A rotation reads back as it was made, and a bad number is refused where it comes in.
+
 import math { pi }
 import orientations { Quaternion, Rotation }
 import random
