@@ -1,3 +1,5 @@
+// Two poses share a group just when a chain of close poses joins them.
+
 import math { pi }
 import orientations { Gap, Rotation, Symmetry }
 import random

@@ -1,27 +1,14 @@
-// Least turns in the object's own axes whose answers are known.
+// Of the axes that a symmetry allows, the one with the largest x, then y, then z is chosen. The
+// plain version here tries every pair of equivalents.
 
-import orientations { OwnTurn, Rotation, Symmetry, Vector }
+import math { pi }
+import orientations { OwnTurn, Rotation, Symmetry }
+import random
 import vectors { vec3 }
-import ./samples { sample_of, turn, x_axis, y_axis, z_axis }
-
-const diagonal: Vector = vec3(1.0, 1.0, 1.0)
-
-fn cube() -> Symmetry { sample_of(:solid(:cube)).symmetry }
-fn lump() -> Symmetry { sample_of(:solid(:lump)).symmetry }
-fn cone() -> Symmetry { sample_of(:cone).symmetry }
-fn pyramid(sides: Int) -> Symmetry { Symmetry.generated_by([turn(z_axis, 360.0 / F64(sides))]) }
-
-// The wanted axis may have any length.
-fn expect_turn(found: OwnTurn, degrees: F64, axis: Vector) {
-  expect (found.angle - degrees.to_radians()).abs() < 1e-13
-  expect found.axis is some(own) and (own - axis / axis.length()).length() < 1e-13
+import ../samples {
+  Sample, Solid, any_rotation, any_vector, sample_of, turn, x_axis, y_axis, z_axis,
 }
-
-test "a cube's boundary is the same however the pair is tilted" {
-  (degrees, axis) = each((60.0, diagonal), (20.0, vec3(3.0, 2.0, 1.0)))
-  tilt = turn(y_axis, each(0.0, 25.0))
-  expect_turn(cube().least_own_turn(tilt, tilt.times(turn(axis, degrees))), degrees, axis)
-}
+import ./helpers { cube, diagonal, expect_same, expect_turn, lump, pyramid, tied_turns }
 
 test "with no symmetry, swapping the poses reverses the axis" {
   from = turn(z_axis, 90.0)
@@ -40,27 +27,6 @@ test "a pyramid turns the shorter way, and a tie goes to the larger z" {
   expect_turn(pyramid(6).least_own_turn(Rotation.identity(), turn(z_axis, 50.0)), 10.0, -z_axis)
   tied = turn(z_axis, each(30.0, -30.0))
   expect_turn(pyramid(6).least_own_turn(Rotation.identity(), tied), 30.0, z_axis)
-}
-
-test "a prism's turn is about its own x" {
-  prism = sample_of(:solid(:hexagon_prism)).symmetry
-  from = turn(z_axis, 10.0)
-  expect_turn(prism.least_own_turn(from, from.times(turn(x_axis, 86.0))), 86.0, x_axis)
-}
-
-test "a cone and a rod turn about their own x" {
-  rod = sample_of(:rod).symmetry
-  expect_turn(cone().least_own_turn(turn(x_axis, 40.0), turn(x_axis, 70.0)), 30.0, x_axis)
-  expect_turn(rod.least_own_turn(Rotation.identity(), turn(x_axis, 200.0)), 20.0, x_axis)
-}
-
-test "poses that look the same have no axis" {
-  found = each(
-    cube().least_own_turn(turn(z_axis, 1.0), turn(z_axis, 91.0)),
-    cone().least_own_turn(Rotation.identity(), turn(z_axis, 70.0)),
-  )
-
-  expect found.axis is none and 0.0 <= found.angle < 1e-14
 }
 
 test "a half turn's axis points toward the larger x, then y, then z" {
@@ -89,31 +55,12 @@ test "a round object's axis is the direction square to it with the largest x, th
   expect_turn(found, degrees, wanted)
 }
 
-test "an axis is missing only if the angle is just rounding" {
-  symmetry = each(lump(), cube(), cone())
-  from = turn(diagonal, 33.0)
-  angle = each(0.0, 9e-13, 1.1e-12, 1e-9)
-  found = symmetry.least_own_turn(from, from.times(Rotation.from_axis_angle(y_axis, angle)))
-  expect (found.angle - angle).abs() < 1e-15
-  expect (found.axis is none) == (angle < 1e-12)
-}
-
 test "a pyramid that's upside down turns about the nearest to x of the axes that would do it" {
   // Those are 180° / sides apart.
   (sides, wanted) = each((3, -10.0), (4, 5.0), (7, 50.0 - 360.0 / 7.0), (1000, -0.04))
   from = turn(diagonal, 33.0)
   to = from.times(turn(turn(z_axis, 50.0).rotate(x_axis), 180.0))
   expect_turn(pyramid(sides).least_own_turn(from, to), 180.0, turn(z_axis, wanted).rotate(x_axis))
-}
-
-test "a turn that's only just the smaller wins, though its axis isn't the larger" {
-  sides = each(6, 1000)
-  half_step = F64(180).to_radians() / F64(sides)
-  from = turn(diagonal, 33.0)
-  (excess, wanted) = each((0.0, z_axis), (-1e-11, z_axis), (1e-11, -z_axis))
-  to = from.times(Rotation.from_axis_angle(z_axis, half_step + excess))
-  found = pyramid(sides).least_own_turn(from, to)
-  expect found.axis is some(own) and (own - wanted).length() < 1e-12
 }
 
 test "rounding doesn't choose a tiny turn's axis" {
@@ -126,4 +73,61 @@ test "rounding doesn't choose a tiny turn's axis" {
   angle = each(1e-4, 1e-7, 1e-10)
   found = symmetry.least_own_turn(from, from.times(Rotation.from_axis_angle(axis, angle)))
   expect found.axis is some(own) and (own - wanted / wanted.length()).length() < 1e-14 / angle
+}
+
+fn plain_own_turn(sample: Sample, from: Rotation, to: Rotation) -> OwnTurn {
+  between = sample.turns.flat_map(first => {
+    sample.turns.map(second => from.times(first).inverse().times(to.times(second)))
+  })
+
+  angle = between.map(each_one => each_one.angle()).min() else panic("there's the identity")
+  if angle <= 1e-12 { return OwnTurn { angle, axis: none } }
+  least = between.filter(each_one => each_one.angle() <= angle + 1e-12)
+  var axes = least.filter_map(each_one => each_one.axis())
+  if angle >= pi - 1e-12 { axes += axes.map(axis => -axis) }
+  for direction in [x_axis, y_axis, z_axis] {
+    largest = axes.map(axis => axis.dot(direction)).max() else panic("the largest was kept")
+    axes.retain(axis => axis.dot(direction) >= largest - 1e-10)
+  }
+
+  OwnTurn { angle, axis: axes[0] }
+}
+
+test "an own turn is the one that trying every pair of equivalents finds" (
+  solid: Solid,
+  seed: u32,
+) {
+  var rng = random.new(seed)
+  sample = sample_of(:solid(solid), any_rotation(edit rng))
+  (from, to) = (any_rotation(edit rng), any_rotation(edit rng))
+  expect_same(sample.symmetry.least_own_turn(from, to), plain_own_turn(sample, from, to))
+}
+
+test "own turns that tie are chosen as the plain version does" {
+  sample = sample_of(:solid(each(Solid.all)))
+  var rng = random.new(1)
+  for tied in tied_turns() {
+    from = any_rotation(edit rng)
+    to = from.times(tied)
+    expect_same(sample.symmetry.least_own_turn(from, to), plain_own_turn(sample, from, to))
+  }
+}
+
+test "with exact generators, an x that's only just the larger wins" {
+  sample = sample_of(:solid(each(Solid.hexagon_prism, Solid.gear)))
+  half_step = 360.0 / F64(sample.turns.size)
+  axis = turn(z_axis, half_step + each(1e-6, -1e-6)).rotate(vec3(1.0, 0.0, each(0.02, -0.02)))
+  (from, to) = (Rotation.identity(), turn(axis, 20.0))
+  expect_same(sample.symmetry.least_own_turn(from, to), plain_own_turn(sample, from, to))
+}
+
+test "a round object's own turn is like that of a gear with very fine teeth" (seed: u32) {
+  var rng = random.new(seed)
+  round_axis = any_vector(edit rng)
+  (from, to) = (any_rotation(edit rng), any_rotation(edit rng))
+  pin = Symmetry.round(round_axis, :different).least_own_turn(from, to)
+  gear = Symmetry.generated_by([turn(round_axis, 1.0)]).least_own_turn(from, to)
+  expect pin.axis is some(first)
+    and gear.axis is some(second)
+    and (first - second).length() * pin.angle < F64(3).to_radians()
 }

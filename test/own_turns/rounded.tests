@@ -1,9 +1,9 @@
-// What README.md promises about an own turn's axis when the generators were rounded.
+// Rounded generators give the exact ones' axis, as README.md promises.
 
 import orientations { Rotation, Symmetry, Vector }
 import random
 import vectors { vec3 }
-import ./samples {
+import ../samples {
   Rounding, Solid, any_rotation, generators_of, quaternion, rounded, sample_of, tilted, turn,
   x_axis, y_axis, z_axis,
 }
