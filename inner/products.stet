@@ -38,8 +38,9 @@ pub fn snapped_to(symmetry: [Rotation], generators: [Rotation], tolerance: F64) 
 
 // Adds products to a list that has just the identity, and returns whether they close. It stops if
 // there are more than `max_size`, or if one can't be snapped to the `exact` rotations. Inverses
-// need no step of their own, since in a finite set each is a power.
-fn walk(
+// need no step of their own, since in a finite set each is a power. It's inline so that neither
+// caller pays for the other's tests.
+inline fn walk(
   edit found: List<Rotation>,
   generators: [Rotation],
   max_size: Size,
@@ -86,7 +87,7 @@ fn walk(
       }
 
       if find_with_hints(found, turn, tolerance, edit hints) is some(at) {
-        if not is_near(found[at], product, tolerance) { return false }
+        if exact is not none and not is_near(found[at], product, tolerance) { return false }
       } else {
         found.push(turn)
         if found.size > max_size { return false }
