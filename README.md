@@ -225,11 +225,11 @@ Otherwise it's the best that a search from 64 starts finds, with no sign that it
 A `max_gap`, `radius` or `min_weight` that's negative or NaN, a `max_size` under 1, or a `tolerance` outside 1e-12 to 0.01 is the caller's mistake, and panics. Check a number from outside with `Gap.of`, `MinWeight.of`, `MaxSize.of` or `Tolerance.of`, which give none for a bad one.
 
 ## Speed
-For a million cubes on one core, distances take 0.1 s and groups take 1 to 2 s, or up to about 15 s if dense clusters only just miss each other. An average takes under a second if the poses are close together, and about 30 s if they're wholly random. A symmetry of 10,000 rotations is completed in 0.1 s, and one of 100,000 in 8 s. bench/main.stet and the programs in test/large/ measure these.
+For a million cubes on one core, distances take 0.1 s and groups take 1 to 2 s, or up to about 15 s if dense clusters only just miss each other. An average takes under a second if the poses are close together, and about 30 s if they're wholly random. A symmetry of 10,000 rotations is completed in 0.1 s, and one of 100,000 in 8 s. bench/main.stet and the programs in large/ measure these.
 
-Own turns for a million pairs of cubes take 0.6 s, or 0.9 s for twins and 1.4 s where four turns tie, which test/large/own_turns.stet measures. A gear that's within about 1e-9 radians of upside down, but not within rounding, is the slowest pair: up to about 1 ms with 1,000 teeth, and 13 s with 100,000.
+Own turns for a million pairs of cubes take 0.6 s, or 0.9 s for twins and 1.4 s where four turns tie, which large/own_turns.stet measures. A gear that's within about 1e-9 radians of upside down, but not within rounding, is the slowest pair: up to about 1 ms with 1,000 teeth, and 13 s with 100,000.
 
-Clustering 100,000 cubes on one core takes these times, which test/large/clusters.stet measures:
+Clustering 100,000 cubes on one core takes these times, which large/clusters.stet measures:
 
 | Readings | Radius | Time |
 |-|-|-|
@@ -240,4 +240,4 @@ Clustering 100,000 cubes on one core takes these times, which test/large/cluster
 
 One grain of 400,000 cubes, with 2° of noise about each axis and a radius of 3°, takes about 11 s. That still grows faster than the grain's size, to about a minute for a million, though a million with 0.7° of noise take 5 s. A million readings in 500 clusters take about 5 s.
 
-For a gear with 1,000 teeth, clustering 100,000 readings in 500 grains takes about 6 s, since each cluster's average needs the search. Averaging 100,000 readings of one grain takes under 2 s. test/large/grains.stet measures those, and the large grains of cubes.
+For a gear with 1,000 teeth, clustering 100,000 readings in 500 grains takes about 6 s, since each cluster's average needs the search. Averaging 100,000 readings of one grain takes under 2 s. large/grains.stet measures those, and the large grains of cubes.

@@ -3,7 +3,7 @@
 import math { tau }
 import orientations { Limits, Rotation, Symmetry }
 import random
-import /test/large/inputs { any_rotation, any_vector, z_axis }
+import /large/inputs { any_rotation, any_vector, z_axis }
 
 fn any_near(center: Rotation, edit rng: random.Rng) -> Rotation {
   axis = any_vector(edit rng)

@@ -1,13 +1,13 @@
 #!/bin/sh
-# Builds and runs the checks in test/large/, each of which exits with 1 if it's wrong or too slow.
+# Builds and runs the checks in large/, each of which exits with 1 if it's wrong or too slow.
 set -eu
 
 # Takes a check's name, and then any options for its build.
 check() {
   name=$1
   shift
-  stet build "test/large/$name.stet" -o "tmp/$name" "$@"
-  "tmp/$name" || { echo "FAILED: test/large/$name.stet" >&2; return 1; }
+  stet build "large/$name.stet" -o "tmp/$name" "$@"
+  "tmp/$name" || { echo "FAILED: large/$name.stet" >&2; return 1; }
 }
 
 # These time limits are for an optimized build, like a user's.
